@@ -1,0 +1,13 @@
+# Notes
+
+## Open questions about the spec
+- **May one word of a product's text stand for two words of the query?** The spec doesn't say. Here it may: if the caller reports the same "bora" for both words of "bora bora", both count as matched, and the pair earns no closeness.
+- **May a result leave out a word that it matched, to look better on typos?** Here it may not, or every result would have no typos. A word with no hits has no typos either, so an owner who puts typos before words matched ranks a clean partial match above a full match with a typo.
+
+## Rules that must always hold
+1. A later criterion never overturns an earlier one.
+2. Each result is judged on one choice of word hits throughout, and no other choice would have ranked it higher.
+3. Consecutive pages join into exactly the order that fully ranking every candidate would give, so a shopper never sees a product twice or misses one.
+4. The reason given for a pair of results is the first criterion on which they differ, with their real scores.
+5. The order in which candidates and hits are supplied changes nothing.
+6. A criterion is only worked out for the tied groups that reach the requested page.

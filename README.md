@@ -1,0 +1,3 @@
+# cascade
+
+A Stet package that ranks search matches by an ordered list of criteria. SPEC.md describes it.
