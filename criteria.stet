@@ -1,0 +1,94 @@
+// What a candidate is, and what each criterion makes of it for one given choice of word hits.
+
+// A place where one of the query's words was found.
+pub data Hit {
+  field: u32,     // The caller's own number for the field, such as 0 for the title.
+  position: u32,  // Counted in words from the start of the field.
+  typos: u8 = 0,
+}
+
+Hit is Ordered
+
+// An attribute's value, or a candidate's score on a criterion.
+pub type Value = number(Int) | text(Text)
+
+pub data Candidate {
+  // Breaks the ties that the criteria leave, so it has to be unique and the same for each page.
+  id: Int,
+  // A list for each word of the query, in the query's order. It's empty if the word wasn't found.
+  hits: List<List<Hit>> = [],
+  attributes: Map<Text, Value> = Map(),
+}
+
+pub type Criterion =
+  // More of the query's words were found.
+  | words
+  // The chosen hits have fewer typos in total.
+  | typos
+  // The chosen hits are closer together. The number is the most points that a pair can earn.
+  | closeness(u8)
+  // The chosen hits are in more important fields. The list has the most important first.
+  | field_importance(List<u32>)
+  // The named attribute is higher.
+  | highest(Text)
+  // The named attribute is lower.
+  | lowest(Text)
+
+// The points that a hit earns by itself. More is always better, so a typo takes one away.
+internal fn Criterion.hit_points(self, hit: Hit) -> Int {
+  match self {
+    :typos => -Int(hit.typos)
+    :field_importance(fields) => if fields.find(hit.field) is some(at) {
+      fields.size - at
+    } else {
+      0
+    }
+    :words | :closeness(_) | :highest(_) | :lowest(_) => 0
+  }
+}
+
+// The points that the hits of two successive matched words earn together.
+internal fn Criterion.pair_points(self, first: Hit, second: Hit) -> Int {
+  :closeness(reach) = self else return 0
+  gap = Int(second.position) - Int(first.position)
+
+  // One word of the text isn't close to itself, or "bora" would be as good as "bora bora".
+  if first.field != second.field or gap == 0 { return 0 }
+  penalty = if gap > 0 { gap - 1 } else { -gap }
+  max(Int(reach) - penalty, 0)
+}
+
+// The points of an interpretation, which is a list of one hit for each matched word.
+internal fn Criterion.points(self, hits: [Hit]) -> Int {
+  var total = 0
+  for at, hit in hits {
+    total += @hit_points(hit)
+    if at > 0 { total += @pair_points(hits[at - 1], hit) }
+  }
+
+  total
+}
+
+// The score of a candidate whose chosen hits earn these points. It's none for a missing attribute.
+internal fn Criterion.score(self, candidate: Candidate, points: Int) -> Value? {
+  match self {
+    :words => :number(candidate.hits.count(hits => not hits.is_empty()))
+    :typos => :number(-points)
+    :closeness(_) | :field_importance(_) => :number(points)
+    :highest(name) | :lowest(name) => try candidate.attributes.get(name)
+  }
+}
+
+// Whether score a is better than score b. In either direction, numbers come before texts and a
+// missing attribute comes last, so that a product with no price is never shown as the cheapest.
+internal fn Criterion.prefers(self, a: Value?, b: Value?) -> Bool {
+  first = a else return false
+  second = b else return true
+  is_ascending = self is :typos | :lowest(_)
+  match (first, second) {
+    (:number(x), :number(y)) => if is_ascending { x < y } else { x > y }
+    (:text(x), :text(y)) => if is_ascending { x < y } else { x > y }
+    (:number(_), :text(_)) => true
+    (:text(_), :number(_)) => false
+  }
+}

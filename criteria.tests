@@ -1,0 +1,51 @@
+fn at(position: u32, field: u32 = 0) -> Hit { Hit { field, position } }
+
+test "closeness loses a point for each word in between, and one more for the wrong order" {
+  closeness = Criterion.closeness(8)
+  expect [11, 12, 18, 19, 500].map(n => closeness.points([at(10), at(u32(n))])) == [8, 7, 1, 0, 0]
+  expect [9, 8, 3, 2, 0].map(n => closeness.points([at(10), at(u32(n))])) == [7, 6, 1, 0, 0]
+  expect closeness.points([at(0), at(1), at(3)]) == 15
+}
+
+test "hits in different fields, at the same place or at opposite ends aren't close" {
+  closeness = Criterion.closeness(8)
+  expect closeness.points([at(0), at(1, field: 1)]) == 0
+  expect closeness.points([at(4), at(4)]) == 0
+  expect closeness.points([at(u32.max_value()), at(0)]) == 0
+}
+
+test "the last listed field earns one point, each earlier one earns one more, and others none" {
+  importance = Criterion.field_importance([7, 2, 5])
+  expect [7, 2, 5, 0].map(field => importance.points([at(0, u32(field))])) == [3, 2, 1, 0]
+}
+
+test "words counts the words that were found, and not their hits" {
+  candidate = Candidate { id: 1, hits: [[at(0), at(5), at(9)], [], [at(1)]] }
+  expect Criterion.words.score(candidate, 0) == :number(2)
+}
+
+test "typos add up past what one hit can hold, and fewer is better" {
+  hit = Hit { field: 0, position: 0, typos: 200 }
+  points = Criterion.typos.points([hit, hit])
+  expect Criterion.typos.score(Candidate { id: 1 }, points) == :number(400)
+  expect Criterion.typos.prefers(:number(0), :number(1))
+}
+
+test "an attribute is looked up by its name" {
+  candidate = Candidate { id: 1, attributes: Map.of_pairs([("price", :number(950))]) }
+  expect Criterion.lowest("price").score(candidate, 0) == :number(950)
+  expect Criterion.lowest("weight").score(candidate, 0) is none
+}
+
+test "numbers come before texts and missing attributes come last, in both directions" {
+  least = Value.number(Int.min_value())
+  most = Value.number(Int.max_value())
+  expect_order(:lowest("a"), [least, :number(0), most, :text(""), :text("a"), :text("b"), none])
+  expect_order(:highest("a"), [most, :number(0), least, :text("b"), :text("a"), :text(""), none])
+}
+
+fn expect_order(criterion: Criterion, scores: [Value?]) {
+  for i, a in scores {
+    for j, b in scores { expect criterion.prefers(a, b) == (i < j) }
+  }
+}
