@@ -1,0 +1,65 @@
+import random
+import ./criteria { Candidate }
+import ./model
+import ./samples
+
+fn at(position: u32, typos: u8 = 0, field: u32 = 0) -> Hit { Hit { field, position, typos } }
+
+test "a hit that lost on typos can't be used for closeness" {
+  var kept = Interpretations.new([[at(0)], [at(1, typos: 1), at(5)]])
+  expect kept.keep_best(:typos) == 0
+  expect kept.keep_best(:closeness(8)) == 4
+  expect kept.pick() == [at(0), at(5)]
+}
+
+test "two phrases that tie for closeness aren't mixed to avoid their typos" {
+  var kept = Interpretations.new([[at(0), at(50, typos: 2)], [at(1, typos: 1), at(51)]])
+  expect kept.keep_best(:closeness(8)) == 8
+  expect kept.keep_best(:typos) == -1
+  expect kept.pick() == [at(0), at(1, typos: 1)]
+}
+
+test "a middle word can't be close to one neighbor in one place and the other in another" {
+  var kept = Interpretations.new([[at(0)], [at(1), at(50)], [at(51)]])
+  expect kept.keep_best(:closeness(8)) == 8
+}
+
+test "closeness skips a word that wasn't found" {
+  var kept = Interpretations.new([[at(0)], [], [at(1)]])
+  expect kept.keep_best(:closeness(8)) == 8
+}
+
+test "a candidate with no hits has one interpretation, which is empty" {
+  var kept = Interpretations.new([[], []])
+  expect kept.keep_best(:closeness(8)) == 0
+  expect kept.pick() == []
+}
+
+test "the longest reach works at both ends of a field" {
+  last = u32.max_value()
+  var kept = Interpretations.new([[at(0), at(last - 255)], [at(last), at(0, field: 1)]])
+  expect kept.keep_best(:closeness(255)) == 1
+  expect kept.pick() == [at(last - 255), at(last)]
+}
+
+test "ten words with a thousand hits each need only a few links for each hit" {
+  hits = List.filled_by(10, word => List.filled_by(1000, n => at(u32(n * 10 + word))))
+  var kept = Interpretations.new(hits)
+  expect kept.keep_best(:closeness(8)) == 72
+  expect kept.columns.all(column => column.all(node => node.links.size <= 1))
+}
+
+test "each criterion keeps the best of what the earlier ones kept" (seed: u64) {
+  var rng = random.new(seed)
+  for _ in 0..10 {
+    criteria = samples.criteria(edit rng)
+    candidate = samples.candidate(edit rng, id: 0, words: rng.below(5), most_hits: 4)
+    best = model.best_scores(criteria, candidate)
+
+    var kept = Interpretations.new(candidate.hits)
+    scores = criteria.map(criterion => criterion.score(candidate, kept.keep_best(criterion)))
+    expect scores == best
+    expect model.all_interpretations(candidate).has(kept.pick())
+    expect model.scores(criteria, candidate, kept.pick()) == best
+  }
+}

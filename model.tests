@@ -1,0 +1,80 @@
+// A slow and obvious version of the rules, which lists every interpretation of every candidate. It
+// shares the package's types, and calls none of its functions.
+
+import ./criteria { Candidate, Criterion, Hit, Value }
+
+pub fn all_interpretations(candidate: Candidate) -> List<List<Hit>> {
+  var all: List<List<Hit>> = [[]]
+  for hits in candidate.hits {
+    if hits.size > 0 { all = all.flat_map(start => hits.map(hit => start + [hit])) }
+  }
+
+  all
+}
+
+pub fn score(criterion: Criterion, candidate: Candidate, hits: [Hit]) -> Value? {
+  match criterion {
+    :words => :number(hits.size)
+    :typos => :number(hits.sum(hit => Int(hit.typos)))
+    :closeness(reach) => :number(closeness(hits, reach))
+    :field_importance(fields) => :number(hits.sum(hit => importance(hit, fields)))
+    :highest(name) | :lowest(name) => try candidate.attributes.get(name)
+  }
+}
+
+fn closeness(hits: [Hit], reach: Int) -> Int {
+  var total = 0
+  for i in 1..hits.size {
+    (a, b) = (hits[i - 1], hits[i])
+    if a.field != b.field or a.position == b.position { continue }
+    words_between = (Int(a.position) - Int(b.position)).abs() - 1
+    total += max(0, reach - words_between - Int(b.position < a.position))
+  }
+
+  total
+}
+
+fn importance(hit: Hit, fields: [u32]) -> Int {
+  var points = fields.size
+  for field in fields {
+    if field == hit.field { break }
+    points -= 1
+  }
+
+  points
+}
+
+pub fn scores(criteria: [Criterion], candidate: Candidate, hits: [Hit]) -> List<Value?> {
+  criteria.map(criterion => score(criterion, candidate, hits))
+}
+
+// Whether the first list of scores is better, at the first place where the two differ.
+pub fn is_ahead(criteria: [Criterion], a: [Value?], b: [Value?]) -> Bool {
+  for i, criterion in criteria {
+    if a[i] == b[i] { continue }
+    if kind(a[i]) != kind(b[i]) { return kind(a[i]) < kind(b[i]) }
+    is_less = match (a[i], b[i]) {
+      (some(:number(x)), some(:number(y))) => x < y
+      (some(:text(x)), some(:text(y))) => x < y
+      else => panic("two scores that differ, and are of one kind, are both present")
+    }
+
+    return is_less == (criterion is :typos | :lowest(_))
+  }
+
+  false
+}
+
+fn kind(score: Value?) -> Int {
+  match score {
+    some(:number(_)) => 0
+    some(:text(_)) => 1
+    none => 2
+  }
+}
+
+pub fn best_scores(criteria: [Criterion], candidate: Candidate) -> List<Value?> {
+  var all = all_interpretations(candidate).map(hits => scores(criteria, candidate, hits))
+  all.sort_with((a, b) => is_ahead(criteria, a, b))
+  all[0]
+}
