@@ -34,6 +34,19 @@ pub type Criterion =
   // The named attribute is lower.
   | lowest(Text)
 
+Criterion is Shown {
+  fn text(self) -> Text {
+    match self {
+      :words => "words matched"
+      :typos => "typos"
+      :closeness(_) => "word closeness"
+      :field_importance(_) => "field importance"
+      :highest(name) => "highest {name}"
+      :lowest(name) => "lowest {name}"
+    }
+  }
+}
+
 // The points that a hit earns by itself. More is always better, so a typo takes one away.
 internal fn Criterion.hit_points(self, hit: Hit) -> Int {
   match self {

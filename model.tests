@@ -2,6 +2,7 @@
 // shares the package's types, and calls none of its functions.
 
 import ./criteria { Candidate, Criterion, Hit, Value }
+import ./decisions { Decision, Difference }
 
 pub fn all_interpretations(candidate: Candidate) -> List<List<Hit>> {
   var all: List<List<Hit>> = [[]]
@@ -77,4 +78,26 @@ pub fn best_scores(criteria: [Criterion], candidate: Candidate) -> List<Value?> 
   var all = all_interpretations(candidate).map(hits => scores(criteria, candidate, hits))
   all.sort_with((a, b) => is_ahead(criteria, a, b))
   all[0]
+}
+
+pub fn decision(criteria: [Criterion], winner: Candidate, loser: Candidate) -> Decision {
+  (a, b) = (best_scores(criteria, winner), best_scores(criteria, loser))
+  for index, criterion in criteria {
+    if a[index] == b[index] { continue }
+    difference = Difference { index, criterion, winner_score: a[index], loser_score: b[index] }
+    return Decision { winner: winner.id, loser: loser.id, reason: :better_score(difference) }
+  }
+
+  Decision { winner: winner.id, loser: loser.id, reason: :lower_id }
+}
+
+pub fn full_ranking(criteria: [Criterion], candidates: [Candidate]) -> List<Candidate> {
+  var scored = candidates.map(candidate => (candidate, best_scores(criteria, candidate)))
+  scored.sort_with((a, b) => if a.1 == b.1 {
+    a.0.id < b.0.id
+  } else {
+    is_ahead(criteria, a.1, b.1)
+  })
+
+  scored.map(pair => pair.0)
 }
