@@ -3,6 +3,7 @@
 
 pub module
 
+import ./buckets
 import ./criteria
 import ./decisions { decide, judge }
 
@@ -15,11 +16,43 @@ pub type Decision = decisions.Decision
 pub type Reason = decisions.Reason
 pub type Difference = decisions.Difference
 
+pub data Page {
+  // The best comes first.
+  results: List<Ranked>,
+  // decisions[i] says why results[i] beats results[i + 1].
+  decisions: List<Decision>,
+  // For each criterion, how many candidates had to be scored on it to find this page.
+  scored: List<Size>,
+}
+
 // Two candidates have the same id, so nothing could put them in a stable order.
 pub data DuplicateId { id: Int }
 
 DuplicateId is Shown {
   fn text(self) -> Text { "two candidates have the id {@id}" }
+}
+
+// Returns up to `limit` results, after skipping the best `offset` of them. A page that starts past
+// the last candidate is empty.
+pub fn rank(criteria: [Criterion], candidates: [Candidate], offset: Size, limit: Size) -> Page
+    fails DuplicateId {
+  check_ids(candidates)
+  end = min(offset + limit, candidates.size)
+  if offset >= end {
+    return Page { results: [], decisions: [], scored: List.filled(criteria.size, 0) }
+  }
+
+  selection = buckets.select(criteria, candidates, offset, end)
+  results = selection.indexes.map(index => judge(criteria, candidates[index]))
+  decisions = List.filled_by(results.size - 1, i => decide(criteria, results[i], results[i + 1]))
+  Page { results, decisions, scored: selection.scored }
+}
+
+fn check_ids(candidates: [Candidate]) fails DuplicateId {
+  var seen = Set<Int>()
+  for candidate in candidates {
+    if not seen.add(candidate.id) { fail DuplicateId { id: candidate.id } }
+  }
 }
 
 // Says which of any two candidates comes first, and why.

@@ -44,3 +44,119 @@ test "explain agrees with the model, whichever candidate is given first" (seed: 
   expect explain(criteria, pair[0], pair[1]) == model.decision(criteria, order[0], order[1])
   expect explain(criteria, pair[1], pair[0]) == model.decision(criteria, order[0], order[1])
 }
+
+fn ids(page: Page) -> List<Int> { page.results.map(result => result.id) }
+
+test "a page has its results, their hits and scores, and a decision for each pair of neighbors" {
+  candidates = [
+    priced(1, 100, [[at(0)], []]),
+    priced(2, 300, [[at(9, typos: 1), at(0)], [at(1)]]),
+    priced(3, 200, [[at(0)], [at(1)]]),
+    priced(4, 100, [[at(0, typos: 1)], [at(1)]]),
+  ]
+
+  page = rank([:words, :typos, :lowest("price")], candidates, offset: 0, limit: 10)
+  expect ids(page) == [3, 2, 4, 1]
+  expect page.results[1]
+    == Ranked { id: 2, hits: [at(0), at(1)], scores: [:number(2), :number(0), :number(300)] }
+  expect page.decisions.map(decision => "{decision}") == [
+    "3 beats 2 on lowest price: 200 against 300",
+    "2 beats 4 on typos: 0 against 1",
+    "4 beats 1 on words matched: 2 against 1",
+  ]
+}
+
+test "with no criteria, the order is by id" {
+  expect ids(rank([], [priced(5, 0), priced(-2, 0), priced(3, 0)], offset: 1, limit: 5)) == [3, 5]
+}
+
+test "a page with no room, no candidates or a start past the end is empty, and takes no scoring" {
+  empty = Page { results: [], decisions: [], scored: [0] }
+  expect rank([:words], [priced(1, 0)], offset: 0, limit: 0) == empty
+  expect rank([:words], [], offset: 0, limit: 5) == empty
+  expect rank([:words], [priced(1, 0)], offset: 1, limit: 5) == empty
+  expect rank([:words], [priced(1, 0)], offset: 1 << 56, limit: 1 << 56) == empty
+}
+
+test "a repeated id is refused on every page, even if it's far from that page" {
+  candidates = [priced(7, 90), priced(1, 10), priced(7, 80)]
+  expect rank(
+    [:lowest("price")],
+    candidates,
+    offset: each(0..5),
+    limit: each(0, 1),
+  ) fails DuplicateId { id: 7 }
+}
+
+test "later criteria only score the tied groups that reach the page" {
+  // There are ten at each price.
+  candidates = List.filled_by(1000, id => priced(id, id / 10, [[at(0, u8(id % 2))]]))
+  criteria: List<Criterion> = [:lowest("price"), :typos, :closeness(8)]
+  expect rank(criteria, candidates, offset: 0, limit: 3).scored == [1000, 10, 5]
+  expect rank(criteria, candidates, offset: 500, limit: 10).scored == [1000, 10, 10]
+  expect rank(criteria, candidates, offset: 509, limit: 2).scored == [1000, 20, 10]
+}
+
+test "any page is that part of the model's full ranking" (seed: u64) {
+  var rng = random.new(seed)
+  criteria = samples.criteria(edit rng)
+  candidates = samples.candidates(edit rng)
+  offset = rng.below(candidates.size + 2)
+  limit = rng.below(9)
+  page = rank(criteria, candidates, offset, limit)
+
+  expected = model.full_ranking(criteria, candidates)[min(offset, candidates.size)..]
+    .first_items(limit)
+    .list()
+  expect ids(page) == expected.map(candidate => candidate.id)
+  expect page.decisions.size == max(expected.size - 1, 0)
+  for i, result in page.results {
+    expect model.all_interpretations(expected[i]).has(result.hits)
+    expect result.scores == model.scores(criteria, expected[i], result.hits)
+    expect result.scores == model.best_scores(criteria, expected[i])
+    if i > 0 {
+      expect page.decisions[i - 1] == model.decision(criteria, expected[i - 1], expected[i])
+    }
+  }
+
+  // A criterion is needed for those that tie with some result on all the criteria before it.
+  best = candidates.map(candidate => model.best_scores(criteria, candidate))
+  expect page.scored == List.filled_by(criteria.size, n => {
+    best.count(scores => page.results.any(result => result.scores[..n] == scores[..n]))
+  })
+}
+
+test "pages of any sizes join up, even if the input is shuffled between them" (seed: u64) {
+  var rng = random.new(seed)
+  criteria = samples.criteria(edit rng)
+  var candidates = samples.candidates(edit rng)
+  whole = rank(criteria, candidates, offset: 0, limit: candidates.size)
+
+  var joined = List<Ranked>()
+  while joined.size < candidates.size {
+    rng.shuffle(edit candidates)
+    for edit candidate in candidates {
+      for edit hits in candidate.hits { rng.shuffle(edit hits) }
+    }
+
+    page = rank(criteria, candidates, offset: joined.size, limit: 1 + rng.below(6))
+    expect not page.results.is_empty()
+    joined.extend(page.results)
+  }
+
+  expect joined == whole.results
+}
+
+test "adding criteria at the end changes no score, and reorders only the ties" (seed: u64) {
+  var rng = random.new(seed)
+  criteria = samples.criteria(edit rng)
+  candidates = samples.candidates(edit rng)
+  before = rank(criteria, candidates, offset: 0, limit: candidates.size)
+  after = rank(criteria + samples.criteria(edit rng), candidates, offset: 0, limit: candidates.size)
+  for place, result in after.results {
+    expect result.scores[..criteria.size] == before.results[place].scores
+    expect before.results.any(
+      other => other.id == result.id and other.scores == result.scores[..criteria.size]
+    )
+  }
+}

@@ -47,6 +47,14 @@ Criterion is Shown {
   }
 }
 
+// Whether a candidate's score can differ from one choice of its hits to another.
+internal fn Criterion.depends_on_choice(self) -> Bool {
+  match self {
+    :typos | :closeness(_) | :field_importance(_) => true
+    :words | :highest(_) | :lowest(_) => false
+  }
+}
+
 // The points that a hit earns by itself. More is always better, so a typo takes one away.
 internal fn Criterion.hit_points(self, hit: Hit) -> Int {
   match self {

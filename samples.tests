@@ -41,3 +41,11 @@ pub fn candidate(edit rng: Rng, id: Int, words: Int, most_hits: Int) -> Candidat
 fn hit(edit rng: Rng) -> Hit {
   Hit { field: u32(rng.below(2)), position: u32(rng.below(9)), typos: u8(rng.below(3)) }
 }
+
+// The ids are unique, and in no order.
+pub fn candidates(edit rng: Rng) -> List<Candidate> {
+  words = rng.below(4)
+  var all = List.filled_by(rng.below(25), n => candidate(edit rng, n - 5, words, most_hits: 3))
+  rng.shuffle(edit all)
+  all
+}
