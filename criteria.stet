@@ -79,10 +79,30 @@ internal fn Criterion.pair_points(self, first: Hit, second: Hit) -> Int {
   max(Int(reach) - penalty, 0)
 }
 
-// The points of an interpretation, which is a list of one hit for each matched word.
+internal spec fn found_words(hits: [List<Hit>]) -> [List<Hit>] {
+  hits.filter(word => word.size > 0)
+}
+
+// An interpretation has one hit for each word that was found, in the query's order.
+internal spec fn is_interpretation(hits: [List<Hit>], choice: [Hit]) -> Bool {
+  choice.size == found_words(hits).size
+    and every word, hit in choice { found_words(hits)[word].has(hit) }
+}
+
+internal spec fn Criterion.exact_points(self, hits: [Hit]) -> Int {
+  last = hits.last() else return 0
+  pair = if hits.size > 1 { @pair_points(hits[hits.size - 2], last) } else { 0 }
+  @exact_points(hits[..hits.size - 1]) + pair + @hit_points(last)
+}
+
+// The points that an interpretation earns.
 internal fn Criterion.points(self, hits: [Hit]) -> Int {
+  claim result == @exact_points(hits)
+
   var total = 0
   for at, hit in hits {
+    invariant total == @exact_points(hits[..at])
+
     total += @hit_points(hit)
     if at > 0 { total += @pair_points(hits[at - 1], hit) }
   }

@@ -9,9 +9,12 @@
 // A link for every step would take quadratic time. Only hits that are close get one. Any other pair
 // earns nothing as a pair, so those steps share a hub between the two columns.
 
-import ./criteria { Criterion, Hit }
+part proofs/interpretations
+
+import ./criteria { Criterion, Hit, found_words, is_interpretation }
 
 internal type Interpretations { columns: List<List<Node>> }
+  claim is_connected(@columns)
 
 type Node {
   hit: Hit,
@@ -24,18 +27,28 @@ type Node {
   links: List<Size> = [],
 }
 
+// Whether this interpretation is still in the running.
+internal spec fn Interpretations.has(self, choice: [Hit]) -> Bool { has_choice(@columns, choice) }
+
 // Starts with every interpretation of these hits, which have a list for each word.
 internal fn Interpretations.new(hits: [List<Hit>]) -> Interpretations {
+  claim every choice: List<Hit> { result.has(choice) == is_interpretation(hits, choice) }
+
   var columns = List<List<Node>>()
-  for word_hits in hits {
+  for word, word_hits in hits {
+    invariant are_fresh_columns(columns, found_words(hits[..word]))
+
     if not word_hits.is_empty() { columns.push(column_of(word_hits)) }
   }
 
+  proof fresh_columns_have_every_choice(columns, hits)
   Interpretations { columns }
 }
 
 // Sorting puts close hits together, and makes the order in which they were supplied irrelevant.
 fn column_of(hits: [Hit]) -> List<Node> {
+  claim is_fresh_column(result, hits)
+
   var column = hits.map(hit => Node { hit })
   column.sort_by(node => node.hit)
   column.dedup_by(node => node.hit)
@@ -45,50 +58,165 @@ fn column_of(hits: [Hit]) -> List<Node> {
 // Keeps only the interpretations that earn the most points on this criterion, and returns that
 // many.
 internal fn Interpretations.keep_best(edit self, criterion: Criterion) -> Int {
-  if criterion is :closeness(reach) {
-    for word in 1..@columns.size {
-      link_close_hits(@columns[word - 1], edit @columns[word], reach)
+  claim every choice: List<Hit> {
+    if (old self).has(choice) { criterion.exact_points(choice) <= result }
+  }
+
+  claim every choice: List<Hit> {
+    @has(choice) == ((old self).has(choice) and criterion.exact_points(choice) == result)
+  }
+
+  claim any choice: List<Hit> { @has(choice) }
+
+  spec before = @columns
+  if criterion is :closeness(reach) { link_columns(edit @columns, reach) }
+  spec linked = @columns
+  proof same_steps_have_same_choices(before, linked)
+  points = narrow_columns(edit @columns, criterion)
+  proof narrowing_keeps_best_choices(linked, @columns, criterion, points)
+  proof some_choice_is_left(@columns)
+  points
+}
+
+fn link_columns(edit columns: [List<Node>], reach: u8) {
+  proved require is_connected(columns)
+  claim is_connected(columns), have_same_steps(old columns, columns)
+  claim is_linked(columns, :closeness(reach))
+
+  for word in 1..columns.size {
+    invariant is_connected(columns), have_same_steps(old columns, columns)
+    invariant every w in 1..min(word, columns.size) {
+      is_column_linked(columns[w - 1], columns[w], :closeness(reach))
     }
-  }
 
-  if @columns.is_empty() { return 0 }
-  var hub_points = keep_best_steps([], edit @columns[0], criterion, 0)
-  for word in 1..@columns.size {
-    hub_points = keep_best_steps(@columns[word - 1], edit @columns[word], criterion, hub_points)
+    link_close_hits(columns[word - 1], edit columns[word], reach)
   }
-
-  hub_points
 }
 
 // Adds a link for each step through the hub whose two hits are within reach of each other.
 fn link_close_hits(previous: [Node], edit column: [Node], reach: u8) {
-  for edit node in column {
-    if not node.leaves_hub { continue }
-    field = node.hit.field
-    position = Int(node.hit.position)
-    start = previous.partition_point(other => is_before(other.hit, field, position - reach))
-    end = previous.partition_point(other => is_before(other.hit, field, position + reach))
-    for from in start..end {
-      if previous[from].enters_hub { node.links.push(from) }
-    }
+  proved require is_sorted_column(previous)
+  claim column.size == old column.size
+  claim every i, node in column { only_gained_links((old column)[i], node, previous) }
+  claim is_column_linked(previous, column, :closeness(reach))
+
+  for i, edit node in column {
+    invariant column.size == old column.size
+    invariant every j in 0..i { only_gained_links((old column)[j], column[j], previous) }
+    invariant every j in 0..i { is_node_linked(previous, column[j], :closeness(reach)) }
+    invariant every j in i..column.size { column[j] == (old column)[j] }
+
+    node.link_close_hits(previous, reach)
   }
+}
+
+fn Node.link_close_hits(edit self, previous: [Node], reach: u8) {
+  proved require is_sorted_column(previous)
+  claim only_gained_links(old self, self, previous)
+  claim is_node_linked(previous, self, :closeness(reach))
+
+  if not @leaves_hub { return }
+  start = count_before(previous, @hit.field, Int(@hit.position) - reach)
+  end = count_before(previous, @hit.field, Int(@hit.position) + reach)
+  for from in start..end {
+    invariant only_gained_links(old self, self, previous)
+    invariant every i in start..from {
+      if previous[i].enters_hub { @links.has(i) }
+    }
+
+    if previous[from].enters_hub { @links.push(from) }
+  }
+}
+
+// How many of a column's hits come before this place.
+fn count_before(column: [Node], field: u32, position: Int) -> Size {
+  proved require is_sorted_column(column)
+  claim result <= column.size
+  claim every i, node in column { (i < result) == is_before(node.hit, field, position) }
+
+  column.partition_point(node => is_before(node.hit, field, position))
 }
 
 fn is_before(hit: Hit, field: u32, position: Int) -> Bool {
   hit.field < field or (hit.field == field and hit.position < position)
 }
 
+// Keeps only the paths with the most points, and returns that many.
+fn narrow_columns(edit columns: [List<Node>], criterion: Criterion) -> Int {
+  proved require is_connected(columns), is_linked(columns, criterion)
+  claim is_connected(columns)
+  claim is_narrowing(old columns, columns, criterion, columns.size, result)
+
+  if columns.is_empty() { return 0 }
+  var hub_points = narrow_column([], edit columns[0], criterion, 0)
+  for word in 1..columns.size {
+    invariant is_connected(columns)
+    invariant is_narrowing(old columns, columns, criterion, word, hub_points)
+    invariant every w in word..columns.size { columns[w] == (old columns)[w] }
+
+    spec before = columns
+    spec points_before = hub_points
+    hub_points = narrow_column(columns[word - 1], edit columns[word], criterion, hub_points)
+    proof best_steps_are_kept(
+      (old columns)[word - 1],
+      before[word - 1],
+      before[word],
+      columns[word],
+      criterion,
+      points_before,
+    )
+  }
+
+  hub_points
+}
+
 // Keeps only the best steps into each node of a column, and into the hub after it. It's given the
 // points of the best path to the hub before the column, and returns those for the hub after it.
-fn keep_best_steps(
+fn narrow_column(
   previous: [Node],
   edit column: [Node],
   criterion: Criterion,
   hub_points: Int,
 ) -> Int {
+  proved require is_connected_column(column, previous.size)
+  claim is_connected_column(column, previous.size)
+  claim is_hub_narrowed(old column, column, result)
+  claim every i, node in column {
+    is_node_narrowed((old column)[i], node, previous, criterion, hub_points)
+  }
+
+  for i, edit node in column {
+    invariant column.size == old column.size
+    invariant every j in 0..i {
+      is_node_narrowed((old column)[j], column[j], previous, criterion, hub_points)
+    }
+
+    invariant every j in 0..i { column[j].enters_hub == (old column)[j].enters_hub }
+    invariant every j in i..column.size { column[j] == (old column)[j] }
+
+    node.narrow(previous, criterion, hub_points)
+  }
+
+  narrow_hub(edit column)
+}
+
+fn narrow_hub(edit column: [Node]) -> Int {
+  proved require column.any(node => node.enters_hub)
+  claim column.any(node => node.enters_hub)
+  claim is_hub_narrowed(old column, column, result)
+  claim every i, node in column {
+    node == Node { ..(old column)[i], enters_hub: node.enters_hub }
+  }
+
   var best = Int.min_value()
-  for edit node in column {
-    node.keep_best_steps(previous, criterion, hub_points)
+  for i, node in column {
+    invariant every j in 0..i {
+      if column[j].enters_hub { column[j].points <= best }
+    }
+
+    invariant best == Int.min_value()
+      or any j in 0..i { column[j].enters_hub and column[j].points == best }
+
     if node.enters_hub { best = max(best, node.points) }
   }
 
@@ -96,10 +224,19 @@ fn keep_best_steps(
   best
 }
 
-fn Node.keep_best_steps(edit self, previous: [Node], criterion: Criterion, hub_points: Int) {
+fn Node.narrow(edit self, previous: [Node], criterion: Criterion, hub_points: Int) {
+  proved require is_connected_node(self, previous.size)
+  claim is_node_narrowed(old self, self, previous, criterion, hub_points)
+  claim @enters_hub == old @enters_hub
+
   hit = @hit
   var best = if @leaves_hub { hub_points } else { Int.min_value() }
-  for from in @links {
+  for i, from in @links {
+    invariant if @leaves_hub { hub_points <= best }
+    invariant every j in 0..i { points_via(previous[@links[j]], hit, criterion) <= best }
+    invariant best == (if @leaves_hub { hub_points } else { Int.min_value() })
+      or any j in 0..i { points_via(previous[@links[j]], hit, criterion) == best }
+
     best = max(best, previous[from].points_on_to(hit, criterion))
   }
 
@@ -114,15 +251,28 @@ fn Node.points_on_to(self, next: Hit, criterion: Criterion) -> Int {
 
 // Returns one of the interpretations that are left, by walking back from the last word.
 internal fn Interpretations.pick(self) -> List<Hit> {
-  var hits = List<Hit>(), link: Size? = none
-  for column in reverse @columns {
-    at = link
-      else column.find_where(node => node.enters_hub)
-      else panic("a step to each hub is kept")
-    hits.push(column[at].hit)
-    link = column[at].links.first()
+  claim @has(result)
+
+  var path = List.filled(@columns.size, Size(0))
+  for word in reverse 0..@columns.size {
+    invariant path.size == @columns.size, is_path_from(@columns, path, word)
+
+    link = if word + 1 < path.size {
+      @columns[word + 1][path[word + 1]].links.first()
+    } else {
+      none
+    }
+
+    path[word] = link else hub_entry(@columns[word])
   }
 
-  hits.reverse()
+  hits = List.filled_by(path.size, word => @columns[word][path[word]].hit)
+  proof path_gives_choice(@columns, path, hits)
   hits
+}
+
+fn hub_entry(column: [Node]) -> Size {
+  claim result < column.size and column[result].enters_hub
+
+  column.find_where(node => node.enters_hub) else panic("a step to each hub is kept")
 }

@@ -1,0 +1,424 @@
+// Why the columns hold exactly the interpretations that have been best so far. The code's claims
+// are about single steps, and the lemmas here carry them along whole paths.
+
+part of interpretations
+
+// The shape of the columns.
+
+spec fn is_sorted_column(column: [Node]) -> Bool {
+  every j in 0..column.size {
+    every i in 0..j {
+      not is_before(column[j].hit, column[i].hit.field, column[i].hit.position)
+    }
+  }
+}
+
+spec fn is_connected_node(node: Node, previous_size: Int) -> Bool {
+  (node.leaves_hub or node.links.size > 0) and every from in node.links { from < previous_size }
+}
+
+spec fn is_connected_column(column: [Node], previous_size: Int) -> Bool {
+  is_sorted_column(column)
+    and column.any(node => node.enters_hub)
+    and every node in column { is_connected_node(node, previous_size) }
+}
+
+// There's a step into every node and every hub, so a walk back from the end never gets stuck.
+spec fn is_connected(columns: [List<Node>]) -> Bool {
+  every word in 0..columns.size {
+    is_connected_column(columns[word], if word == 0 { 0 } else { columns[word - 1].size })
+  }
+}
+
+// Paths. A path has the index of a node in each column.
+
+spec fn can_step(previous: [Node], from: Int, node: Node) -> Bool {
+  0 <= from < previous.size
+    and ((previous[from].enters_hub and node.leaves_hub) or node.links.has(Size(from)))
+}
+
+spec fn fits(columns: [List<Node>], path: [Size]) -> Bool {
+  path.size == columns.size and every word in 0..path.size { path[word] < columns[word].size }
+}
+
+// Whether a path can get from its node in the column `word` to the next one, or to the end.
+spec fn goes_on(columns: [List<Node>], path: [Size], word: Int) -> Bool {
+  0 <= word < path.size == columns.size
+    and path[word] < columns[word].size
+    and if word + 1 == path.size {
+      columns[word][path[word]].enters_hub
+    } else {
+      path[word + 1] < columns[word + 1].size
+        and can_step(columns[word], path[word], columns[word + 1][path[word + 1]])
+    }
+}
+
+spec fn is_path_from(columns: [List<Node>], path: [Size], start: Int) -> Bool {
+  path.size == columns.size and every word in start..path.size { goes_on(columns, path, word) }
+}
+
+spec fn spells(columns: [List<Node>], path: [Size], choice: [Hit]) -> Bool {
+  fits(columns, path)
+    and choice.size == path.size
+    and every word in 0..path.size { columns[word][path[word]].hit == choice[word] }
+}
+
+spec fn is_path_of(columns: [List<Node>], path: [Size], choice: [Hit]) -> Bool {
+  spells(columns, path, choice) and is_path_from(columns, path, 0)
+}
+
+spec fn has_choice(columns: [List<Node>], choice: [Hit]) -> Bool {
+  opaque
+  any path: List<Size> { is_path_of(columns, path, choice) }
+}
+
+proof fn path_gives_choice(columns: [List<Node>], path: List<Size>, choice: [Hit]) {
+  require columns.size <= 1 << 48, is_path_of(columns, path, choice)
+  claim has_choice(columns, choice)
+}
+
+// A path that ends at the given node.
+spec fn path_to(columns: [List<Node>], word: Int, at: Size) -> [Size] {
+  require is_connected(columns), 0 <= word < columns.size, at < columns[word].size
+  require every column in columns { column.size <= 1 << 48 }
+  decreases word
+  claim result.size == word + 1 and result[word] == at
+  claim every w in 0..word + 1 { result[w] < columns[w].size }
+  claim every w in 0..word {
+    can_step(columns[w], result[w], columns[w + 1][result[w + 1]])
+  }
+
+  if word == 0 { return [at] }
+  from = columns[word][at].links.first()
+    else Size(columns[word - 1].find_where(node => node.enters_hub) else 0)
+  path_to(columns, word - 1, from) + [at]
+}
+
+proof fn some_choice_is_left(columns: [List<Node>]) {
+  require is_connected(columns), columns.size <= 1 << 48
+  require every column in columns { column.size <= 1 << 48 }
+  claim any choice: List<Hit> { has_choice(columns, choice) }
+
+  if columns.size == 0 {
+    path_gives_choice(columns, [], [])
+    return
+  }
+
+  last = columns.size - 1
+  path = path_to(columns, last, Size(columns[last].find_where(node => node.enters_hub) else 0))
+  choice = range_list(0, path.size).map(word => columns[word][path[word]].hit)
+  path_gives_choice(columns, path, choice)
+}
+
+// At the start, every interpretation has a path.
+
+spec fn is_fresh_column(column: [Node], hits: [Hit]) -> Bool {
+  is_sorted_column(column)
+    and (every node in column {
+      node.enters_hub and node.leaves_hub and node.links.size == 0 and hits.has(node.hit)
+    })
+    and every hit in hits { column.any(node => node.hit == hit) }
+}
+
+spec fn are_fresh_columns(columns: [List<Node>], words: [List<Hit>]) -> Bool {
+  columns.size == words.size
+    and every word in 0..words.size { is_fresh_column(columns[word], words[word]) }
+}
+
+proof fn fresh_columns_have_every_choice(columns: [List<Node>], hits: [List<Hit>]) {
+  require are_fresh_columns(columns, found_words(hits)), columns.size <= 1 << 48
+  require every column in columns { column.size <= 1 << 48 }
+  claim is_connected(columns)
+  claim every choice: List<Hit> {
+    has_choice(columns, choice) == is_interpretation(hits, choice)
+  }
+
+  prove every choice: List<Hit> {
+    if is_interpretation(hits, choice) { has_choice(columns, choice) }
+  } by {
+    path = range_list(0, choice.size)
+      .map(word => Size(columns[word].find_where(node => node.hit == choice[word]) else 0))
+    path_gives_choice(columns, path, choice)
+  }
+}
+
+// Linking changes no path, and leaves no step that earns points without a link.
+
+spec fn only_gained_links(before: Node, after: Node, previous: [Node]) -> Bool {
+  after.hit == before.hit
+    and after.enters_hub == before.enters_hub
+    and after.leaves_hub == before.leaves_hub
+    and (every from in before.links { after.links.has(from) })
+    and every from in after.links { before.links.has(from) or can_step(previous, from, before) }
+}
+
+spec fn have_same_steps(before: [List<Node>], after: [List<Node>]) -> Bool {
+  before.size == after.size
+    and (every word in 0..before.size { before[word].size == after[word].size })
+    and (every word in 0..before.size {
+      every at in 0..before[word].size {
+        before[word][at].hit == after[word][at].hit
+          and before[word][at].enters_hub == after[word][at].enters_hub
+      }
+    })
+    and every word in 1..before.size {
+      every to in 0..before[word].size {
+        every from in 0..before[word - 1].size {
+          can_step(before[word - 1], from, before[word][to])
+            == can_step(after[word - 1], from, after[word][to])
+        }
+      }
+    }
+}
+
+proof fn same_steps_have_same_choices(before: [List<Node>], after: [List<Node>]) {
+  require have_same_steps(before, after)
+  claim every choice: List<Hit> { has_choice(before, choice) == has_choice(after, choice) }
+
+  prove every choice: List<Hit> {
+    every path: List<Size> {
+      is_path_of(before, path, choice) == is_path_of(after, path, choice)
+    }
+  }
+}
+
+spec fn is_node_linked(previous: [Node], node: Node, criterion: Criterion) -> Bool {
+  every from in 0..previous.size {
+    if can_step(previous, from, node) and criterion.pair_points(previous[from].hit, node.hit) > 0 {
+      node.links.has(Size(from))
+    }
+  }
+}
+
+spec fn is_column_linked(previous: [Node], column: [Node], criterion: Criterion) -> Bool {
+  every node in column { is_node_linked(previous, node, criterion) }
+}
+
+spec fn is_linked(columns: [List<Node>], criterion: Criterion) -> Bool {
+  every word in 1..columns.size {
+    is_column_linked(columns[word - 1], columns[word], criterion)
+  }
+}
+
+// Narrowing keeps a step exactly if no path gets to the same place with more points.
+
+spec fn points_via(from: Node, next: Hit, criterion: Criterion) -> Int {
+  from.points + criterion.pair_points(from.hit, next)
+}
+
+spec fn is_node_narrowed(
+  before: Node,
+  after: Node,
+  previous: [Node],
+  criterion: Criterion,
+  hub_points: Int,
+) -> Bool {
+  best = after.points - criterion.hit_points(before.hit)
+  after.hit == before.hit
+    and is_connected_node(after, previous.size)
+    and (if before.leaves_hub { hub_points <= best })
+    and after.leaves_hub == (before.leaves_hub and hub_points == best)
+    and (every from in before.links {
+      from < previous.size
+        and points_via(previous[from], before.hit, criterion) <= best
+        and if points_via(previous[from], before.hit, criterion) == best { after.links.has(from) }
+    })
+    and every from in after.links {
+      before.links.has(from) and points_via(previous[from], before.hit, criterion) == best
+    }
+}
+
+spec fn is_hub_narrowed(before: [Node], after: [Node], hub_points: Int) -> Bool {
+  after.size == before.size and every at in 0..after.size {
+    after[at].hit == before[at].hit
+      and (if before[at].enters_hub { after[at].points <= hub_points })
+      and after[at].enters_hub == (before[at].enters_hub and after[at].points == hub_points)
+  }
+}
+
+spec fn is_step_narrowed(
+  old_previous: [Node],
+  previous: [Node],
+  from: Int,
+  old_node: Node,
+  node: Node,
+  criterion: Criterion,
+) -> Bool {
+  require 0 <= from < previous.size
+
+  points = points_via(previous[from], node.hit, criterion) + criterion.hit_points(node.hit)
+  was_kept = can_step(old_previous, from, old_node)
+  (if was_kept { points <= node.points })
+    and can_step(previous, from, node) == (was_kept and points == node.points)
+}
+
+spec fn are_steps_narrowed(
+  old_previous: [Node],
+  previous: [Node],
+  old_column: [Node],
+  column: [Node],
+  criterion: Criterion,
+) -> Bool {
+  opaque
+  column.size == old_column.size and every to in 0..column.size {
+    every from in 0..previous.size {
+      is_step_narrowed(old_previous, previous, from, old_column[to], column[to], criterion)
+    }
+  }
+}
+
+proof fn best_steps_are_kept(
+  old_previous: [Node],
+  previous: [Node],
+  old_column: [Node],
+  column: [Node],
+  criterion: Criterion,
+  hub_points: Int,
+) {
+  require is_hub_narrowed(old_previous, previous, hub_points)
+  require is_column_linked(old_previous, old_column, criterion)
+  require column.size == old_column.size
+  require every i, node in column {
+    is_node_narrowed(old_column[i], node, previous, criterion, hub_points)
+  }
+
+  claim are_steps_narrowed(old_previous, previous, old_column, column, criterion)
+}
+
+spec fn have_same_hits(before: [Node], after: [Node]) -> Bool {
+  after.size == before.size and every at in 0..after.size { after[at].hit == before[at].hit }
+}
+
+// The first `count` columns have been narrowed, and the best path through them has these points.
+spec fn is_narrowing(
+  before: [List<Node>],
+  after: [List<Node>],
+  criterion: Criterion,
+  count: Int,
+  points: Int,
+) -> Bool {
+  after.size == before.size
+    and 0 <= count <= after.size
+    and if count == 0 {
+      points == 0
+    } else {
+      (every word in 0..count { have_same_hits(before[word], after[word]) })
+        and (every node in after[0] { node.points == criterion.hit_points(node.hit) })
+        and (every word in 1..count {
+          are_steps_narrowed(
+            before[word - 1],
+            after[word - 1],
+            before[word],
+            after[word],
+            criterion,
+          )
+        })
+        and is_hub_narrowed(before[count - 1], after[count - 1], points)
+    }
+}
+
+// Whether a path's steps are all kept, as far as its node in the column `word`.
+spec fn gets_to(columns: [List<Node>], path: [Size], word: Int) -> Bool {
+  every w in 0..word { goes_on(columns, path, w) }
+}
+
+proof fn narrowing_keeps_best_prefix(
+  before: [List<Node>],
+  after: [List<Node>],
+  criterion: Criterion,
+  points: Int,
+  path: [Size],
+  choice: [Hit],
+  word: Int,
+) {
+  require is_narrowing(before, after, criterion, after.size, points)
+  require spells(before, path, choice), spells(after, path, choice), 0 <= word < after.size
+  decreases word
+  claim if gets_to(before, path, word) {
+    criterion.exact_points(choice[..word + 1]) <= after[word][path[word]].points
+  }
+
+  claim gets_to(after, path, word)
+    == (gets_to(before, path, word)
+      and criterion.exact_points(choice[..word + 1]) == after[word][path[word]].points)
+
+  if word > 0 {
+    narrowing_keeps_best_prefix(before, after, criterion, points, path, choice, word - 1)
+    prove are_steps_narrowed(
+      before[word - 1],
+      after[word - 1],
+      before[word],
+      after[word],
+      criterion,
+    )
+    prove is_step_narrowed(
+      before[word - 1],
+      after[word - 1],
+      path[word - 1],
+      before[word][path[word]],
+      after[word][path[word]],
+      criterion,
+    )
+    prove criterion.exact_points(choice[..word + 1])
+      == criterion.exact_points(choice[..word])
+        + criterion.pair_points(choice[word - 1], choice[word])
+        + criterion.hit_points(choice[word])
+    prove gets_to(before, path, word)
+      == (gets_to(before, path, word - 1) and goes_on(before, path, word - 1))
+    prove gets_to(after, path, word)
+      == (gets_to(after, path, word - 1) and goes_on(after, path, word - 1))
+  }
+}
+
+proof fn narrowing_keeps_best_path(
+  before: [List<Node>],
+  after: [List<Node>],
+  criterion: Criterion,
+  points: Int,
+  path: [Size],
+  choice: [Hit],
+) {
+  require is_narrowing(before, after, criterion, after.size, points)
+  claim if is_path_of(before, path, choice) { criterion.exact_points(choice) <= points }
+  claim is_path_of(after, path, choice)
+    == (is_path_of(before, path, choice) and criterion.exact_points(choice) == points)
+
+  prove spells(before, path, choice) == spells(after, path, choice)
+
+  if after.size > 0 and spells(before, path, choice) {
+    last = after.size - 1
+    narrowing_keeps_best_prefix(before, after, criterion, points, path, choice, last)
+    prove choice[..last + 1] == choice
+    prove is_path_from(before, path, 0)
+      == (gets_to(before, path, last) and goes_on(before, path, last))
+    prove is_path_from(after, path, 0)
+      == (gets_to(after, path, last) and goes_on(after, path, last))
+  }
+}
+
+proof fn narrowing_keeps_best_choices(
+  before: [List<Node>],
+  after: [List<Node>],
+  criterion: Criterion,
+  points: Int,
+) {
+  require is_narrowing(before, after, criterion, after.size, points)
+  claim every choice: List<Hit> {
+    if has_choice(before, choice) { criterion.exact_points(choice) <= points }
+  }
+
+  claim every choice: List<Hit> {
+    has_choice(after, choice)
+      == (has_choice(before, choice) and criterion.exact_points(choice) == points)
+  }
+
+  prove every choice: List<Hit> {
+    every path: List<Size> {
+      (if is_path_of(before, path, choice) { criterion.exact_points(choice) <= points })
+        and is_path_of(after, path, choice)
+          == (is_path_of(before, path, choice) and criterion.exact_points(choice) == points)
+    }
+  } by {
+    narrowing_keeps_best_path(before, after, criterion, points, path, choice)
+  }
+}
