@@ -5,7 +5,7 @@ pub module
 
 import ./buckets
 import ./criteria
-import ./decisions { decide, judge }
+import ./decisions { decide, explains, judge }
 
 pub type Hit = criteria.Hit
 pub type Value = criteria.Value
@@ -57,6 +57,11 @@ fn check_ids(candidates: [Candidate]) fails DuplicateId {
 
 // Says which of any two candidates comes first, and why.
 pub fn explain(criteria: [Criterion], a: Candidate, b: Candidate) -> Decision fails DuplicateId {
+  claim fails == (a.id == b.id)
+  claim if succeeds {
+    explains(result, criteria, a, b) or explains(result, criteria, b, a)
+  }
+
   if a.id == b.id { fail DuplicateId { id: a.id } }
   decide(criteria, judge(criteria, a), judge(criteria, b))
 }

@@ -90,6 +90,9 @@ internal spec fn is_interpretation(hits: [List<Hit>], choice: [Hit]) -> Bool {
 }
 
 internal spec fn Criterion.exact_points(self, hits: [Hit]) -> Int {
+  claim result >= -255 * hits.size
+  claim if not @depends_on_choice() { result == 0 }
+
   last = hits.last() else return 0
   pair = if hits.size > 1 { @pair_points(hits[hits.size - 2], last) } else { 0 }
   @exact_points(hits[..hits.size - 1]) + pair + @hit_points(last)

@@ -1,7 +1,10 @@
 // A candidate's full set of scores, and the reason that one candidate beats another.
 
-import ./criteria { Candidate, Criterion, Hit, Value }
+part proofs/decisions
+
+import ./criteria { Candidate, Criterion, Hit, Value, is_interpretation }
 import ./interpretations { Interpretations }
+import ./rules { best_points, best_score, survivors, ties, wins_on }
 
 pub data Ranked {
   id: Int,
@@ -27,18 +30,67 @@ pub data Difference {
   loser_score: Value?,
 }
 
+// Whether a result has this candidate's scores, and one choice of its hits that earns them all.
+internal spec fn is_judgement(result: Ranked, criteria: [Criterion], candidate: Candidate) -> Bool {
+  result.id == candidate.id
+    and is_interpretation(candidate.hits, result.hits)
+    and result.scores.size == criteria.size
+    and every index, criterion in criteria {
+      criterion.exact_points(result.hits) == best_points(criteria, index, candidate)
+        and result.scores[index] == best_score(criteria, index, candidate)
+    }
+}
+
+// Whether a decision gives the true reason that the winner beats the loser.
+internal spec fn explains(
+  decision: Decision,
+  criteria: [Criterion],
+  winner: Candidate,
+  loser: Candidate,
+) -> Bool {
+  decision.winner == winner.id and decision.loser == loser.id and match decision.reason {
+    :lower_id => ties(criteria, criteria.size, winner, loser) and winner.id < loser.id
+    :better_score(difference) => difference.index < criteria.size
+      and wins_on(criteria, difference.index, winner, loser)
+      and difference.criterion == criteria[difference.index]
+      and difference.winner_score == best_score(criteria, difference.index, winner)
+      and difference.loser_score == best_score(criteria, difference.index, loser)
+  }
+}
+
 // Scores a candidate on every criterion, by its best interpretation.
 internal fn judge(criteria: [Criterion], candidate: Candidate) -> Ranked {
+  claim is_judgement(result, criteria, candidate)
+
   var kept = Interpretations.new(candidate.hits)
-  for criterion in criteria { _ = kept.keep_best(criterion) }
+  proof rules.all_survive_at_first(criteria, candidate)
+  for index, criterion in criteria {
+    invariant are_survivors(kept, criteria, index, candidate)
+
+    spec before = kept
+    points = kept.keep_best(criterion)
+    proof survivors_are_kept(before, kept, points, criteria, index, candidate)
+  }
+
   hits = kept.pick()
+  proof rules.survivor_earns_each_score(criteria, criteria.size, candidate, hits)
   scores = criteria.map(criterion => criterion.score(candidate, criterion.points(hits)))
   Ranked { id: candidate.id, hits, scores }
 }
 
 // Decides between two candidates that were judged on these criteria, given in either order.
 internal fn decide(criteria: [Criterion], a: Ranked, b: Ranked) -> Decision {
+  claim every x: Candidate {
+    every y: Candidate {
+      if is_judgement(a, criteria, x) and is_judgement(b, criteria, y) and a.id != b.id {
+        explains(result, criteria, x, y) or explains(result, criteria, y, x)
+      }
+    }
+  }
+
   for index, criterion in criteria {
+    invariant every earlier in 0..index { a.scores.get(earlier) == b.scores.get(earlier) }
+
     if criterion.prefers(a.scores[index], b.scores[index]) { return win(a, b, index, criterion) }
     if criterion.prefers(b.scores[index], a.scores[index]) { return win(b, a, index, criterion) }
   }

@@ -1,0 +1,71 @@
+// What the right ranking is, in the slowest and plainest terms. The package's claims are written in
+// these words, and none of this is compiled.
+
+part proofs/rules
+
+import ./criteria { Candidate, Criterion, Hit, Value, found_words, is_interpretation }
+
+// Every way to choose one hit from each of these lists.
+spec fn all_choices(words: [List<Hit>]) -> [List<Hit>] {
+  last = words.last() else return [[]]
+  all_choices(words[..words.size - 1]).flat_map(start => last.map(hit => start + [hit]))
+}
+
+// The most points that a criterion gives to any of these choices.
+spec fn most_points(criterion: Criterion, choices: [List<Hit>]) -> Int {
+  claim every choice in choices { criterion.exact_points(choice) <= result }
+  claim choices.size == 0 or any choice in choices { criterion.exact_points(choice) == result }
+
+  last = choices.last() else return 0
+  points = criterion.exact_points(last)
+  if choices.size == 1 {
+    points
+  } else {
+    max(most_points(criterion, choices[..choices.size - 1]), points)
+  }
+}
+
+// The interpretations that are left after the first `count` criteria have each kept their best.
+internal spec fn survivors(criteria: [Criterion], count: Int, candidate: Candidate) -> [List<Hit>] {
+  require 0 <= count <= criteria.size
+  decreases count
+
+  if count == 0 { return all_choices(found_words(candidate.hits)) }
+  criterion = criteria[count - 1]
+  before = survivors(criteria, count - 1, candidate)
+  before.filter(choice => criterion.exact_points(choice) == most_points(criterion, before))
+}
+
+internal spec fn best_points(criteria: [Criterion], index: Int, candidate: Candidate) -> Int {
+  require 0 <= index < criteria.size
+
+  most_points(criteria[index], survivors(criteria, index, candidate))
+}
+
+// A candidate's score on one of the criteria.
+internal spec fn best_score(criteria: [Criterion], index: Int, candidate: Candidate) -> Value? {
+  opaque
+
+  require 0 <= index < criteria.size
+
+  // No call that returns has points outside an Int, since adding them up would panic.
+  points = best_points(criteria, index, candidate)
+  if points.abs() <= Int.max_value() { criteria[index].score(candidate, points) } else { none }
+}
+
+// Whether a and b have the same scores on the first `count` criteria.
+internal spec fn ties(criteria: [Criterion], count: Int, a: Candidate, b: Candidate) -> Bool {
+  require 0 <= count <= criteria.size
+
+  every index in 0..count {
+    best_score(criteria, index, a) == best_score(criteria, index, b)
+  }
+}
+
+// Whether this is the first criterion on which a and b differ, and a is better on it.
+internal spec fn wins_on(criteria: [Criterion], index: Int, a: Candidate, b: Candidate) -> Bool {
+  require 0 <= index < criteria.size
+
+  ties(criteria, index, a, b)
+    and criteria[index].prefers(best_score(criteria, index, a), best_score(criteria, index, b))
+}
