@@ -2,8 +2,12 @@
 // buckets into finer ones. A bucket that lies wholly before or after the page is dropped, so the
 // later criteria never look at its members.
 
-import ./criteria { Candidate, Criterion, Value }
+part proofs/buckets
+
+import ./criteria { Candidate, Criterion, Hit, Value, is_interpretation }
+import ./decisions { are_survivors }
 import ./interpretations { Interpretations }
+import ./rules { beats, best_score, have_unique_ids, leads, place, survivors, ties }
 
 internal data Selection {
   // The page's candidates, best first, by their indexes.
@@ -30,30 +34,107 @@ internal fn select(
   start: Size,
   end: Size,
 ) -> Selection {
-  require start < end <= candidates.size
+  proved require start < end <= candidates.size, have_unique_ids(candidates)
+  claim result.indexes.size == end - start
+  claim every i, index in result.indexes {
+    index < candidates.size and place(criteria, candidates, candidates[index]) == start + i
+  }
 
   var contenders = List.filled_by(candidates.size, index => Contender { index })
   var scored = List<Size>()
   var ahead: Size = 0  // How many candidates were dropped for coming before the page.
-  for criterion in criteria {
-    scored.push(contenders.size)
-    for edit contender in contenders { contender.face(criterion, candidates[contender.index]) }
-    split_buckets(edit contenders, criterion)
-    ahead += keep_buckets_that_reach(edit contenders, start - ahead, end - ahead)
+  proof all_start_placed(indexes_of(contenders), criteria, candidates)
+  prove every contender in contenders {
+    is_current(contender, criteria, 0, candidates[contender.index])
+  } by {
+    rules.all_survive_at_first(criteria, candidates[contender.index])
   }
 
+  for level in 0..criteria.size {
+    invariant ahead <= start, end <= ahead + contenders.size
+    invariant are_current(contenders, criteria, level, candidates)
+    invariant are_bucketed(contenders, criteria, level, candidates)
+    invariant are_placed(indexes_of(contenders), ahead, criteria, candidates)
+
+    scored.push(contenders.size)
+    spec unsplit = indexes_of(contenders)
+    score_all(edit contenders, criteria, level, candidates)
+    split_buckets(edit contenders, criteria, level, candidates)
+    proof reordering_keeps_places(unsplit, indexes_of(contenders), ahead, criteria, candidates)
+
+    spec split = contenders
+    dropped = keep_buckets_that_reach(edit contenders, start - ahead, end - ahead)
+    proof earlier_buckets_beat_later_ones(split, criteria, level + 1, candidates)
+    proof trimming_keeps_places(
+      indexes_of(split),
+      dropped,
+      dropped + contenders.size,
+      ahead,
+      criteria,
+      candidates,
+    )
+    prove indexes_of(contenders) == indexes_of(split)[dropped..dropped + contenders.size]
+    ahead += dropped
+  }
+
+  spec tied = contenders
   contenders.sort_by(contender => (contender.bucket, candidates[contender.index].id))
+  proof permutation_map(contenders, tied, contender => contender.index)
+  proof reordering_keeps_places(
+    indexes_of(tied),
+    indexes_of(contenders),
+    ahead,
+    criteria,
+    candidates,
+  )
+  proof ids_break_the_ties(contenders, ahead, criteria, candidates)
   indexes = contenders[start - ahead..end - ahead].map(contender => contender.index)
   Selection { indexes, scored }
 }
 
-// Scores a contender on the next criterion, and keeps only the interpretations that earn that
-// score.
-fn Contender.face(edit self, criterion: Criterion, candidate: Candidate) {
+fn score_all(
+  edit contenders: [Contender],
+  criteria: [Criterion],
+  level: Size,
+  candidates: [Candidate],
+) {
+  proved require level < criteria.size, are_current(contenders, criteria, level, candidates)
+  claim are_current(contenders, criteria, level + 1, candidates)
+  claim are_scored(contenders, criteria, level, candidates)
+  claim indexes_of(contenders) == indexes_of(old contenders)
+  claim if are_bucketed(old contenders, criteria, level, candidates) {
+    are_bucketed(contenders, criteria, level, candidates)
+  }
+
+  for i, edit contender in contenders {
+    invariant contenders.size == old contenders.size
+    invariant every j in 0..i {
+      contenders[j].index == (old contenders)[j].index
+        and contenders[j].bucket == (old contenders)[j].bucket
+        and is_current(contenders[j], criteria, level + 1, candidates[contenders[j].index])
+        and contenders[j].score == best_score(criteria, level, candidates[contenders[j].index])
+    }
+
+    invariant every j in i..contenders.size { identical(contenders[j], (old contenders)[j]) }
+
+    contender.face(criteria, level, candidates[contender.index])
+  }
+}
+
+// Scores a contender on criteria[level], and keeps only the interpretations that earn that score.
+fn Contender.face(edit self, criteria: [Criterion], level: Size, candidate: Candidate) {
+  proved require level < criteria.size, is_current(self, criteria, level, candidate)
+  claim is_current(self, criteria, level + 1, candidate)
+  claim @score == best_score(criteria, level, candidate)
+  claim @index == old @index, @bucket == old @bucket
+
+  criterion = criteria[level]
   var points = 0
   if criterion.depends_on_choice() {
     var kept = @kept.take() else Interpretations.new(candidate.hits)
+    spec before = kept
     points = kept.keep_best(criterion)
+    proof decisions.survivors_are_kept(before, kept, points, criteria, level, candidate)
     @kept = kept
   }
 
@@ -61,19 +142,53 @@ fn Contender.face(edit self, criterion: Criterion, candidate: Candidate) {
 }
 
 // Orders each bucket by its members' latest scores, and gives each score a bucket of its own.
-fn split_buckets(edit contenders: [Contender], criterion: Criterion) {
-  contenders.sort_with((a, b) => is_ahead(a, b, criterion))
+fn split_buckets(
+  edit contenders: [Contender],
+  criteria: [Criterion],
+  level: Size,
+  candidates: [Candidate],
+) {
+  proved require are_scored(contenders, criteria, level, candidates)
+  proved require are_bucketed(contenders, criteria, level, candidates)
+  proved require are_current(contenders, criteria, level + 1, candidates)
+  claim are_bucketed(contenders, criteria, level + 1, candidates), are_in_bucket_order(contenders)
+  claim are_current(contenders, criteria, level + 1, candidates)
+  claim is_permutation(indexes_of(contenders), indexes_of(old contenders))
 
-  // A new bucket's number is the index of its first member.
-  var first: Size = 0
-  for next in 1..=contenders.size {
-    if next < contenders.size and not is_ahead(contenders[first], contenders[next], criterion) {
-      continue
+  criterion = criteria[level]
+  contenders.sort_with((a, b) => is_ahead(a, b, criterion))
+  spec sorted = contenders
+  proof permutation_map(sorted, old contenders, contender => contender.index)
+  renumber_buckets(edit contenders, criterion)
+  prove indexes_of(contenders) == indexes_of(sorted)
+  proof renumbering_refines_buckets(sorted, contenders, criteria, level, candidates)
+}
+
+// A new bucket's number is the index of its first member.
+fn renumber_buckets(edit contenders: [Contender], criterion: Criterion) {
+  proved require contenders.sorted((a, b) => is_ahead(a, b, criterion))
+  claim is_renumbering(old contenders, contenders, criterion), are_in_bucket_order(contenders)
+
+  var numbers = List<Size>(), first: Size = 0
+  for i, contender in contenders {
+    invariant numbers.size == i, first <= i, first < i or i == 0
+    invariant every j in 0..i {
+      numbers[j] <= first
+        and (numbers[j] < first) == is_ahead(contenders[j], contenders[first], criterion)
     }
 
-    for edit contender in contenders[first..next] { contender.bucket = first }
-    first = next
+    invariant every j in 0..i { not is_ahead(contenders[first], contenders[j], criterion) }
+    invariant every j in 0..i {
+      every k in 0..i {
+        (numbers[j] < numbers[k]) == is_ahead(contenders[j], contenders[k], criterion)
+      }
+    }
+
+    if is_ahead(contenders[first], contender, criterion) { first = i }
+    numbers.push(first)
   }
+
+  for i, edit contender in contenders { contender.bucket = numbers[i] }
 }
 
 fn is_ahead(a: Contender, b: Contender, criterion: Criterion) -> Bool {
@@ -83,6 +198,14 @@ fn is_ahead(a: Contender, b: Contender, criterion: Criterion) -> Bool {
 // Drops the buckets that have no member in start..end, and returns how many contenders it dropped
 // from the front.
 fn keep_buckets_that_reach(edit contenders: List<Contender>, start: Size, end: Size) -> Size {
+  proved require start < end <= contenders.size, are_in_bucket_order(contenders)
+  claim result <= start, end <= result + contenders.size <= old contenders.size
+  claim identical(contenders, (old contenders)[result..result + contenders.size])
+  claim every i, contender in old contenders {
+    (i < result) == (contender.bucket < (old contenders)[start].bucket)
+      and (i < result + contenders.size) == (contender.bucket <= (old contenders)[end - 1].bucket)
+  }
+
   first_bucket = contenders[start].bucket
   last_bucket = contenders[end - 1].bucket
   from = contenders.partition_point(contender => contender.bucket < first_bucket)

@@ -5,7 +5,8 @@ pub module
 
 import ./buckets
 import ./criteria
-import ./decisions { decide, explains, judge }
+import ./decisions { decide, explains, is_judgement, judge }
+import ./rules { have_unique_ids, place }
 
 pub type Hit = criteria.Hit
 pub type Value = criteria.Value
@@ -36,6 +37,33 @@ DuplicateId is Shown {
 // the last candidate is empty.
 pub fn rank(criteria: [Criterion], candidates: [Candidate], offset: Size, limit: Size) -> Page
     fails DuplicateId {
+  claim succeeds == have_unique_ids(candidates)
+  claim if succeeds {
+    result.results.size == (candidates.size - offset).clamp(0, limit)
+  }
+
+  claim if succeeds {
+    every i, ranked in result.results {
+      any candidate in candidates {
+        is_judgement(ranked, criteria, candidate)
+          and place(criteria, candidates, candidate) == offset + i
+      }
+    }
+  }
+
+  claim if succeeds { result.decisions.size == max(result.results.size - 1, 0) }
+  claim if succeeds {
+    every i, decision in result.decisions {
+      any winner in candidates {
+        any loser in candidates {
+          winner.id == result.results[i].id
+            and loser.id == result.results[i + 1].id
+            and explains(decision, criteria, winner, loser)
+        }
+      }
+    }
+  }
+
   check_ids(candidates)
   end = min(offset + limit, candidates.size)
   if offset >= end {
@@ -45,12 +73,29 @@ pub fn rank(criteria: [Criterion], candidates: [Candidate], offset: Size, limit:
   selection = buckets.select(criteria, candidates, offset, end)
   results = selection.indexes.map(index => judge(criteria, candidates[index]))
   decisions = List.filled_by(results.size - 1, i => decide(criteria, results[i], results[i + 1]))
+  spec on_page = selection.indexes.map(index => candidates[index])
+  prove every i, ranked in results { is_judgement(ranked, criteria, on_page[i]) }
+  prove every i, decision in decisions {
+    explains(decision, criteria, on_page[i], on_page[i + 1])
+  } by {
+    rules.places_follow_the_order(criteria, candidates, on_page[i], on_page[i + 1])
+    prove explains(decision, criteria, on_page[i], on_page[i + 1])
+      or explains(decision, criteria, on_page[i + 1], on_page[i])
+  }
+
   Page { results, decisions, scored: selection.scored }
 }
 
 fn check_ids(candidates: [Candidate]) fails DuplicateId {
+  claim succeeds == have_unique_ids(candidates)
+
   var seen = Set<Int>()
-  for candidate in candidates {
+  for at, candidate in candidates {
+    invariant have_unique_ids(candidates[..at])
+    invariant every id: Int {
+      seen.has(id) == any i in 0..at { candidates[i].id == id }
+    }
+
     if not seen.add(candidate.id) { fail DuplicateId { id: candidate.id } }
   }
 }

@@ -69,3 +69,30 @@ internal spec fn wins_on(criteria: [Criterion], index: Int, a: Candidate, b: Can
   ties(criteria, index, a, b)
     and criteria[index].prefers(best_score(criteria, index, a), best_score(criteria, index, b))
 }
+
+// Whether a wins on one of the first `count` criteria.
+internal spec fn leads(criteria: [Criterion], count: Int, a: Candidate, b: Candidate) -> Bool {
+  require 0 <= count <= criteria.size
+
+  any index in 0..count { wins_on(criteria, index, a, b) }
+}
+
+internal spec fn beats(criteria: [Criterion], a: Candidate, b: Candidate) -> Bool {
+  opaque
+  leads(criteria, criteria.size, a, b) or (ties(criteria, criteria.size, a, b) and a.id < b.id)
+}
+
+// A candidate's place in the full ranking, from 0.
+internal spec fn place(
+  criteria: [Criterion],
+  candidates: [Candidate],
+  candidate: Candidate,
+) -> Int {
+  candidates.count(other => beats(criteria, other, candidate))
+}
+
+internal spec fn have_unique_ids(candidates: [Candidate]) -> Bool {
+  every j in 0..candidates.size {
+    every i in 0..j { candidates[i].id != candidates[j].id }
+  }
+}

@@ -54,3 +54,113 @@ internal proof fn survivor_earns_each_score(
     survivor_earns_each_score(criteria, count - 1, candidate, choice)
   }
 }
+
+internal proof fn one_more_criterion(
+  criteria: [Criterion],
+  count: Int,
+  a: Candidate,
+  b: Candidate,
+) {
+  require 0 <= count < criteria.size
+  claim leads(criteria, count + 1, a, b)
+    == (leads(criteria, count, a, b) or wins_on(criteria, count, a, b))
+  claim ties(criteria, count + 1, a, b)
+    == (ties(criteria, count, a, b)
+      and best_score(criteria, count, a) == best_score(criteria, count, b))
+}
+
+internal proof fn a_lead_is_never_overturned(
+  criteria: [Criterion],
+  count: Int,
+  a: Candidate,
+  b: Candidate,
+) {
+  require 0 <= count <= criteria.size
+  claim if leads(criteria, count, a, b) { beats(criteria, a, b) and not beats(criteria, b, a) }
+}
+
+proof fn beating_is_transitive(criteria: [Criterion], a: Candidate, b: Candidate, c: Candidate) {
+  claim if beats(criteria, a, b) and beats(criteria, b, c) { beats(criteria, a, c) }
+
+  leading_is_transitive(criteria, criteria.size, a, b, c)
+}
+
+proof fn leading_is_transitive(
+  criteria: [Criterion],
+  count: Int,
+  a: Candidate,
+  b: Candidate,
+  c: Candidate,
+) {
+  require 0 <= count <= criteria.size
+  decreases count
+  claim if leads(criteria, count, a, b)
+      and (leads(criteria, count, b, c) or ties(criteria, count, b, c)) {
+    leads(criteria, count, a, c)
+  }
+
+  claim if ties(criteria, count, a, b) and leads(criteria, count, b, c) {
+    leads(criteria, count, a, c)
+  }
+
+  if count > 0 {
+    leading_is_transitive(criteria, count - 1, a, b, c)
+    one_more_criterion(criteria, count - 1, a, b)
+    one_more_criterion(criteria, count - 1, b, c)
+    one_more_criterion(criteria, count - 1, a, c)
+  }
+}
+
+proof fn one_leads_or_they_tie(criteria: [Criterion], count: Int, a: Candidate, b: Candidate) {
+  require 0 <= count <= criteria.size
+  decreases count
+  claim leads(criteria, count, a, b) or leads(criteria, count, b, a) or ties(criteria, count, a, b)
+
+  if count > 0 {
+    one_leads_or_they_tie(criteria, count - 1, a, b)
+    one_more_criterion(criteria, count - 1, a, b)
+    one_more_criterion(criteria, count - 1, b, a)
+  }
+}
+
+proof fn winner_has_an_earlier_place(
+  criteria: [Criterion],
+  candidates: [Candidate],
+  a: Candidate,
+  b: Candidate,
+) {
+  require beats(criteria, a, b)
+  decreases candidates.size
+  claim place(criteria, candidates, a) <= place(criteria, candidates, b)
+  claim if candidates.any(each => identical(each, a)) {
+    place(criteria, candidates, a) < place(criteria, candidates, b)
+  }
+
+  if candidates.size > 0 {
+    winner_has_an_earlier_place(criteria, candidates[..candidates.size - 1], a, b)
+    beating_is_transitive(criteria, candidates[candidates.size - 1], a, b)
+    prove not beats(criteria, a, a)
+  }
+}
+
+// No two candidates share a place, and each comes before just those that it beats.
+internal proof fn places_follow_the_order(
+  criteria: [Criterion],
+  candidates: [Candidate],
+  a: Candidate,
+  b: Candidate,
+) {
+  require have_unique_ids(candidates)
+  require candidates.any(each => identical(each, a)), candidates.any(each => identical(each, b))
+  claim (place(criteria, candidates, a) < place(criteria, candidates, b)) == beats(criteria, a, b)
+  claim (place(criteria, candidates, a) == place(criteria, candidates, b)) == (a.id == b.id)
+
+  one_leads_or_they_tie(criteria, criteria.size, a, b)
+  if a.id == b.id {
+    prove identical(a, b)
+  } else {
+    prove beats(criteria, a, b) or beats(criteria, b, a)
+    if beats(criteria, a, b) { winner_has_an_earlier_place(criteria, candidates, a, b) }
+    if beats(criteria, b, a) { winner_has_an_earlier_place(criteria, candidates, b, a) }
+  }
+}

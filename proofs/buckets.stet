@@ -1,0 +1,297 @@
+// Why dropping whole buckets leaves each contender's place in the full ranking known.
+
+part of buckets
+
+// Whether a contender has just the interpretations that survive the first `count` criteria.
+spec fn is_current(
+  contender: Contender,
+  criteria: [Criterion],
+  count: Int,
+  candidate: Candidate,
+) -> Bool {
+  opaque
+  0 <= count <= criteria.size
+    and if contender.kept is some(kept) {
+      are_survivors(kept, criteria, count, candidate)
+    } else {
+      every choice: List<Hit> {
+        survivors(criteria, count, candidate).has(choice)
+          == is_interpretation(candidate.hits, choice)
+      }
+    }
+}
+
+spec fn are_current(
+  contenders: [Contender],
+  criteria: [Criterion],
+  count: Int,
+  candidates: [Candidate],
+) -> Bool {
+  every contender in contenders {
+    contender.index < candidates.size
+      and is_current(contender, criteria, count, candidates[contender.index])
+  }
+}
+
+spec fn are_scored(
+  contenders: [Contender],
+  criteria: [Criterion],
+  level: Int,
+  candidates: [Candidate],
+) -> Bool {
+  0 <= level < criteria.size and every contender in contenders {
+    contender.index < candidates.size
+      and contender.score == best_score(criteria, level, candidates[contender.index])
+  }
+}
+
+// Whether two contenders' buckets compare as the candidates do on the first `count` criteria.
+spec fn buckets_agree(
+  a: Contender,
+  b: Contender,
+  criteria: [Criterion],
+  count: Int,
+  candidates: [Candidate],
+) -> Bool {
+  0 <= count <= criteria.size
+    and a.index < candidates.size
+    and b.index < candidates.size
+    and (a.bucket < b.bucket) == leads(criteria, count, candidates[a.index], candidates[b.index])
+    and (a.bucket == b.bucket) == ties(criteria, count, candidates[a.index], candidates[b.index])
+}
+
+spec fn are_bucketed(
+  contenders: [Contender],
+  criteria: [Criterion],
+  count: Int,
+  candidates: [Candidate],
+) -> Bool {
+  every a in contenders {
+    every b in contenders { buckets_agree(a, b, criteria, count, candidates) }
+  }
+}
+
+spec fn are_in_bucket_order(contenders: [Contender]) -> Bool {
+  every j in 0..contenders.size {
+    every i in 0..j { contenders[i].bucket <= contenders[j].bucket }
+  }
+}
+
+spec fn indexes_of(contenders: [Contender]) -> [Int] {
+  contenders.map(contender => contender.index)
+}
+
+spec fn beats_at(criteria: [Criterion], candidates: [Candidate], a: Int, b: Int) -> Bool {
+  0 <= a < candidates.size
+    and 0 <= b < candidates.size
+    and beats(criteria, candidates[a], candidates[b])
+}
+
+// Each of these candidates is beaten by `ahead` that were dropped, and otherwise only by each
+// other.
+spec fn are_placed(
+  indexes: [Int],
+  ahead: Int,
+  criteria: [Criterion],
+  candidates: [Candidate],
+) -> Bool {
+  opaque
+  indexes.all_distinct(index => index) and every index in indexes {
+    0 <= index < candidates.size
+      and place(criteria, candidates, candidates[index])
+        == ahead + indexes.count(other => beats_at(criteria, candidates, other, index))
+  }
+}
+
+proof fn all_start_placed(indexes: [Int], criteria: [Criterion], candidates: [Candidate]) {
+  require indexes.size == candidates.size, every i in 0..indexes.size { indexes[i] == i }
+  claim are_placed(indexes, 0, criteria, candidates)
+
+  prove every index in 0..candidates.size {
+    place(criteria, candidates, candidates[index])
+      == indexes.count(other => beats_at(criteria, candidates, other, index))
+  }
+}
+
+proof fn reordering_keeps_places(
+  before: [Int],
+  after: [Int],
+  ahead: Int,
+  criteria: [Criterion],
+  candidates: [Candidate],
+) {
+  require are_placed(before, ahead, criteria, candidates), is_permutation(after, before)
+  claim are_placed(after, ahead, criteria, candidates)
+
+  permutation_distinct(after, before, index => index)
+}
+
+proof fn trimming_keeps_places(
+  indexes: [Int],
+  from: Int,
+  to: Int,
+  ahead: Int,
+  criteria: [Criterion],
+  candidates: [Candidate],
+) {
+  require are_placed(indexes, ahead, criteria, candidates), 0 <= from <= to <= indexes.size
+  require every i in from..to {
+    (every j in 0..from { beats_at(criteria, candidates, indexes[j], indexes[i]) })
+      and every j in to..indexes.size { not beats_at(criteria, candidates, indexes[j], indexes[i]) }
+  }
+
+  claim are_placed(indexes[from..to], ahead + from, criteria, candidates)
+
+  prove every i in from..to {
+    indexes.count(other => beats_at(criteria, candidates, other, indexes[i]))
+      == from + indexes[from..to].count(other => beats_at(criteria, candidates, other, indexes[i]))
+  } by {
+    count_splits(indexes, from, to, indexes[i], criteria, candidates)
+  }
+}
+
+proof fn count_splits(
+  indexes: [Int],
+  from: Int,
+  to: Int,
+  index: Int,
+  criteria: [Criterion],
+  candidates: [Candidate],
+) {
+  require 0 <= from <= to <= indexes.size
+  require every j in 0..from { beats_at(criteria, candidates, indexes[j], index) }
+  require every j in to..indexes.size { not beats_at(criteria, candidates, indexes[j], index) }
+  claim indexes.count(other => beats_at(criteria, candidates, other, index))
+    == from + indexes[from..to].count(other => beats_at(criteria, candidates, other, index))
+
+  prove indexes == indexes[..from] + indexes[from..to] + indexes[to..]
+  prove indexes[..from].count(other => beats_at(criteria, candidates, other, index)) == from
+  prove indexes[to..].count(other => beats_at(criteria, candidates, other, index)) == 0
+}
+
+proof fn earlier_buckets_beat_later_ones(
+  contenders: [Contender],
+  criteria: [Criterion],
+  count: Int,
+  candidates: [Candidate],
+) {
+  require are_bucketed(contenders, criteria, count, candidates)
+  claim every a in contenders {
+    every b in contenders {
+      if a.bucket < b.bucket {
+        beats_at(criteria, candidates, a.index, b.index)
+          and not beats_at(criteria, candidates, b.index, a.index)
+      }
+    }
+  }
+
+  prove every a in contenders {
+    every b in contenders {
+      if a.bucket < b.bucket {
+        beats_at(criteria, candidates, a.index, b.index)
+          and not beats_at(criteria, candidates, b.index, a.index)
+      }
+    }
+  } by {
+    rules.a_lead_is_never_overturned(criteria, count, candidates[a.index], candidates[b.index])
+  }
+}
+
+spec fn is_renumbering(before: [Contender], after: [Contender], criterion: Criterion) -> Bool {
+  after.size == before.size
+    and (every i, contender in after {
+      identical(contender, Contender { ..before[i], bucket: contender.bucket })
+    })
+    and every i in 0..after.size {
+      every j in 0..after.size {
+        (after[i].bucket < after[j].bucket) == is_ahead(before[i], before[j], criterion)
+      }
+    }
+}
+
+proof fn renumbering_refines_buckets(
+  before: [Contender],
+  after: [Contender],
+  criteria: [Criterion],
+  level: Int,
+  candidates: [Candidate],
+) {
+  require are_scored(before, criteria, level, candidates),
+    are_bucketed(before, criteria, level, candidates)
+  require is_renumbering(before, after, criteria[level])
+  claim are_bucketed(after, criteria, level + 1, candidates)
+
+  prove every i in 0..after.size {
+    every j in 0..after.size {
+      buckets_agree(after[i], after[j], criteria, level + 1, candidates)
+    }
+  } by {
+    prove buckets_agree(before[i], before[j], criteria, level, candidates)
+    prove (after[j].bucket < after[i].bucket) == is_ahead(before[j], before[i], criteria[level])
+    rules.one_more_criterion(
+      criteria,
+      level,
+      candidates[before[i].index],
+      candidates[before[j].index],
+    )
+  }
+}
+
+proof fn sorted_contenders_are_in_place(
+  indexes: [Int],
+  ahead: Int,
+  criteria: [Criterion],
+  candidates: [Candidate],
+) {
+  require are_placed(indexes, ahead, criteria, candidates)
+  require every i in 0..indexes.size {
+    every j in 0..indexes.size {
+      beats_at(criteria, candidates, indexes[i], indexes[j]) == (i < j)
+    }
+  }
+
+  claim every i, index in indexes {
+    0 <= index < candidates.size and place(criteria, candidates, candidates[index]) == ahead + i
+  }
+
+  prove every i in 0..indexes.size {
+    indexes.count(other => beats_at(criteria, candidates, other, indexes[i])) == i
+  } by {
+    count_splits(indexes, i, i, indexes[i], criteria, candidates)
+  }
+}
+
+proof fn ids_break_the_ties(
+  contenders: [Contender],
+  ahead: Int,
+  criteria: [Criterion],
+  candidates: [Candidate],
+) {
+  require have_unique_ids(candidates), are_bucketed(contenders, criteria, criteria.size, candidates)
+  require are_placed(indexes_of(contenders), ahead, criteria, candidates)
+  require every contender in contenders { contender.index < candidates.size }
+  require every j in 0..contenders.size {
+    every i in 0..j {
+      (contenders[i].bucket, candidates[contenders[i].index].id)
+        <= (contenders[j].bucket, candidates[contenders[j].index].id)
+    }
+  }
+
+  claim every i, contender in contenders {
+    place(criteria, candidates, candidates[contender.index]) == ahead + i
+  }
+
+  indexes = indexes_of(contenders)
+  prove indexes.all_distinct(index => index)
+  prove every i in 0..indexes.size {
+    every j in 0..indexes.size {
+      beats_at(criteria, candidates, indexes[i], indexes[j]) == (i < j)
+    }
+  } by {
+    prove buckets_agree(contenders[i], contenders[j], criteria, criteria.size, candidates)
+    prove i == j or indexes[i] != indexes[j]
+    prove i == j or candidates[indexes[i]].id != candidates[indexes[j]].id
+  }
+
+  sorted_contenders_are_in_place(indexes, ahead, criteria, candidates)
+}
