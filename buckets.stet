@@ -43,7 +43,6 @@ internal fn select(
   var contenders = List.filled_by(candidates.size, index => Contender { index })
   var scored = List<Size>()
   var ahead: Size = 0  // How many candidates were dropped for coming before the page.
-  proof all_start_placed(indexes_of(contenders), criteria, candidates)
   prove every contender in contenders {
     is_current(contender, criteria, 0, candidates[contender.index])
   } by {
@@ -51,16 +50,13 @@ internal fn select(
   }
 
   for level in 0..criteria.size {
-    invariant ahead <= start, end <= ahead + contenders.size
     invariant are_current(contenders, criteria, level, candidates)
     invariant are_bucketed(contenders, criteria, level, candidates)
     invariant are_placed(indexes_of(contenders), ahead, criteria, candidates)
 
     scored.push(contenders.size)
-    spec unsplit = indexes_of(contenders)
     score_all(edit contenders, criteria, level, candidates)
     split_buckets(edit contenders, criteria, level, candidates)
-    proof reordering_keeps_places(unsplit, indexes_of(contenders), ahead, criteria, candidates)
 
     spec split = contenders
     dropped = keep_buckets_that_reach(edit contenders, start - ahead, end - ahead)
@@ -73,13 +69,11 @@ internal fn select(
       criteria,
       candidates,
     )
-    prove indexes_of(contenders) == indexes_of(split)[dropped..dropped + contenders.size]
     ahead += dropped
   }
 
   spec tied = contenders
   contenders.sort_by(contender => (contender.bucket, candidates[contender.index].id))
-  proof permutation_map(contenders, tied, contender => contender.index)
   proof reordering_keeps_places(
     indexes_of(tied),
     indexes_of(contenders),
@@ -106,19 +100,7 @@ fn score_all(
     are_bucketed(contenders, criteria, level, candidates)
   }
 
-  for i, edit contender in contenders {
-    invariant contenders.size == old contenders.size
-    invariant every j in 0..i {
-      contenders[j].index == (old contenders)[j].index
-        and contenders[j].bucket == (old contenders)[j].bucket
-        and is_current(contenders[j], criteria, level + 1, candidates[contenders[j].index])
-        and contenders[j].score == best_score(criteria, level, candidates[contenders[j].index])
-    }
-
-    invariant every j in i..contenders.size { identical(contenders[j], (old contenders)[j]) }
-
-    contender.face(criteria, level, candidates[contender.index])
-  }
+  for edit contender in contenders { contender.face(criteria, level, candidates[contender.index]) }
 }
 
 // Scores a contender on criteria[level], and keeps only the interpretations that earn that score.
@@ -158,9 +140,7 @@ fn split_buckets(
   criterion = criteria[level]
   contenders.sort_with((a, b) => is_ahead(a, b, criterion))
   spec sorted = contenders
-  proof permutation_map(sorted, old contenders, contender => contender.index)
   renumber_buckets(edit contenders, criterion)
-  prove indexes_of(contenders) == indexes_of(sorted)
   proof renumbering_refines_buckets(sorted, contenders, criteria, level, candidates)
 }
 
@@ -177,7 +157,6 @@ fn renumber_buckets(edit contenders: [Contender], criterion: Criterion) {
         and (numbers[j] < first) == is_ahead(contenders[j], contenders[first], criterion)
     }
 
-    invariant every j in 0..i { not is_ahead(contenders[first], contenders[j], criterion) }
     invariant every j in 0..i {
       every k in 0..i {
         (numbers[j] < numbers[k]) == is_ahead(contenders[j], contenders[k], criterion)

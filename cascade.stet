@@ -74,7 +74,6 @@ pub fn rank(criteria: [Criterion], candidates: [Candidate], offset: Size, limit:
   results = selection.indexes.map(index => judge(criteria, candidates[index]))
   decisions = List.filled_by(results.size - 1, i => decide(criteria, results[i], results[i + 1]))
   spec on_page = selection.indexes.map(index => candidates[index])
-  prove every i, ranked in results { is_judgement(ranked, criteria, on_page[i]) }
   prove every i, decision in decisions {
     explains(decision, criteria, on_page[i], on_page[i + 1])
   } by {
@@ -91,7 +90,6 @@ fn check_ids(candidates: [Candidate]) fails DuplicateId {
 
   var seen = Set<Int>()
   for at, candidate in candidates {
-    invariant have_unique_ids(candidates[..at])
     invariant every id: Int {
       seen.has(id) == any i in 0..at { candidates[i].id == id }
     }

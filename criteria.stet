@@ -104,8 +104,6 @@ internal fn Criterion.points(self, hits: [Hit]) -> Int {
 
   var total = 0
   for at, hit in hits {
-    invariant total == @exact_points(hits[..at])
-
     total += @hit_points(hit)
     if at > 0 { total += @pair_points(hits[at - 1], hit) }
   }

@@ -35,9 +35,7 @@ internal fn Interpretations.new(hits: [List<Hit>]) -> Interpretations {
   claim every choice: List<Hit> { result.has(choice) == is_interpretation(hits, choice) }
 
   var columns = List<List<Node>>()
-  for word, word_hits in hits {
-    invariant are_fresh_columns(columns, found_words(hits[..word]))
-
+  for word_hits in hits {
     if not word_hits.is_empty() { columns.push(column_of(word_hits)) }
   }
 
@@ -85,9 +83,6 @@ fn link_columns(edit columns: [List<Node>], reach: u8) {
 
   for word in 1..columns.size {
     invariant is_connected(columns), have_same_steps(old columns, columns)
-    invariant every w in 1..min(word, columns.size) {
-      is_column_linked(columns[w - 1], columns[w], :closeness(reach))
-    }
 
     link_close_hits(columns[word - 1], edit columns[word], reach)
   }
@@ -100,14 +95,7 @@ fn link_close_hits(previous: [Node], edit column: [Node], reach: u8) {
   claim every i, node in column { only_gained_links((old column)[i], node, previous) }
   claim is_column_linked(previous, column, :closeness(reach))
 
-  for i, edit node in column {
-    invariant column.size == old column.size
-    invariant every j in 0..i { only_gained_links((old column)[j], column[j], previous) }
-    invariant every j in 0..i { is_node_linked(previous, column[j], :closeness(reach)) }
-    invariant every j in i..column.size { column[j] == (old column)[j] }
-
-    node.link_close_hits(previous, reach)
-  }
+  for edit node in column { node.link_close_hits(previous, reach) }
 }
 
 fn Node.link_close_hits(edit self, previous: [Node], reach: u8) {
@@ -119,11 +107,6 @@ fn Node.link_close_hits(edit self, previous: [Node], reach: u8) {
   start = count_before(previous, @hit.field, Int(@hit.position) - reach)
   end = count_before(previous, @hit.field, Int(@hit.position) + reach)
   for from in start..end {
-    invariant only_gained_links(old self, self, previous)
-    invariant every i in start..from {
-      if previous[i].enters_hub { @links.has(i) }
-    }
-
     if previous[from].enters_hub { @links.push(from) }
   }
 }
@@ -150,9 +133,7 @@ fn narrow_columns(edit columns: [List<Node>], criterion: Criterion) -> Int {
   if columns.is_empty() { return 0 }
   var hub_points = narrow_column([], edit columns[0], criterion, 0)
   for word in 1..columns.size {
-    invariant is_connected(columns)
     invariant is_narrowing(old columns, columns, criterion, word, hub_points)
-    invariant every w in word..columns.size { columns[w] == (old columns)[w] }
 
     spec before = columns
     spec points_before = hub_points
@@ -185,17 +166,7 @@ fn narrow_column(
     is_node_narrowed((old column)[i], node, previous, criterion, hub_points)
   }
 
-  for i, edit node in column {
-    invariant column.size == old column.size
-    invariant every j in 0..i {
-      is_node_narrowed((old column)[j], column[j], previous, criterion, hub_points)
-    }
-
-    invariant every j in 0..i { column[j].enters_hub == (old column)[j].enters_hub }
-    invariant every j in i..column.size { column[j] == (old column)[j] }
-
-    node.narrow(previous, criterion, hub_points)
-  }
+  for edit node in column { node.narrow(previous, criterion, hub_points) }
 
   narrow_hub(edit column)
 }
@@ -267,7 +238,6 @@ internal fn Interpretations.pick(self) -> List<Hit> {
   }
 
   hits = List.filled_by(path.size, word => @columns[word][path[word]].hit)
-  proof path_gives_choice(@columns, path, hits)
   hits
 }
 

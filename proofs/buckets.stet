@@ -103,16 +103,6 @@ spec fn are_placed(
   }
 }
 
-proof fn all_start_placed(indexes: [Int], criteria: [Criterion], candidates: [Candidate]) {
-  require indexes.size == candidates.size, every i in 0..indexes.size { indexes[i] == i }
-  claim are_placed(indexes, 0, criteria, candidates)
-
-  prove every index in 0..candidates.size {
-    place(criteria, candidates, candidates[index])
-      == indexes.count(other => beats_at(criteria, candidates, other, index))
-  }
-}
-
 proof fn reordering_keeps_places(
   before: [Int],
   after: [Int],
@@ -122,8 +112,6 @@ proof fn reordering_keeps_places(
 ) {
   require are_placed(before, ahead, criteria, candidates), is_permutation(after, before)
   claim are_placed(after, ahead, criteria, candidates)
-
-  permutation_distinct(after, before, index => index)
 }
 
 proof fn trimming_keeps_places(
@@ -163,10 +151,6 @@ proof fn count_splits(
   require every j in to..indexes.size { not beats_at(criteria, candidates, indexes[j], index) }
   claim indexes.count(other => beats_at(criteria, candidates, other, index))
     == from + indexes[from..to].count(other => beats_at(criteria, candidates, other, index))
-
-  prove indexes == indexes[..from] + indexes[from..to] + indexes[to..]
-  prove indexes[..from].count(other => beats_at(criteria, candidates, other, index)) == from
-  prove indexes[to..].count(other => beats_at(criteria, candidates, other, index)) == 0
 }
 
 proof fn earlier_buckets_beat_later_ones(
@@ -220,21 +204,6 @@ proof fn renumbering_refines_buckets(
     are_bucketed(before, criteria, level, candidates)
   require is_renumbering(before, after, criteria[level])
   claim are_bucketed(after, criteria, level + 1, candidates)
-
-  prove every i in 0..after.size {
-    every j in 0..after.size {
-      buckets_agree(after[i], after[j], criteria, level + 1, candidates)
-    }
-  } by {
-    prove buckets_agree(before[i], before[j], criteria, level, candidates)
-    prove (after[j].bucket < after[i].bucket) == is_ahead(before[j], before[i], criteria[level])
-    rules.one_more_criterion(
-      criteria,
-      level,
-      candidates[before[i].index],
-      candidates[before[j].index],
-    )
-  }
 }
 
 proof fn sorted_contenders_are_in_place(
@@ -256,8 +225,6 @@ proof fn sorted_contenders_are_in_place(
 
   prove every i in 0..indexes.size {
     indexes.count(other => beats_at(criteria, candidates, other, indexes[i])) == i
-  } by {
-    count_splits(indexes, i, i, indexes[i], criteria, candidates)
   }
 }
 
@@ -281,17 +248,5 @@ proof fn ids_break_the_ties(
     place(criteria, candidates, candidates[contender.index]) == ahead + i
   }
 
-  indexes = indexes_of(contenders)
-  prove indexes.all_distinct(index => index)
-  prove every i in 0..indexes.size {
-    every j in 0..indexes.size {
-      beats_at(criteria, candidates, indexes[i], indexes[j]) == (i < j)
-    }
-  } by {
-    prove buckets_agree(contenders[i], contenders[j], criteria, criteria.size, candidates)
-    prove i == j or indexes[i] != indexes[j]
-    prove i == j or candidates[indexes[i]].id != candidates[indexes[j]].id
-  }
-
-  sorted_contenders_are_in_place(indexes, ahead, criteria, candidates)
+  sorted_contenders_are_in_place(indexes_of(contenders), ahead, criteria, candidates)
 }

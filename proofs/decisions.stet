@@ -40,7 +40,4 @@ internal proof fn survivors_are_kept(
   } by {
     rules.survivor_earns_each_score(criteria, index, candidate, choice)
   }
-
-  prove every choice in survivors(criteria, index, candidate) { before.has(choice) }
-  prove points == best_points(criteria, index, candidate)
 }

@@ -174,12 +174,6 @@ spec fn have_same_steps(before: [List<Node>], after: [List<Node>]) -> Bool {
 proof fn same_steps_have_same_choices(before: [List<Node>], after: [List<Node>]) {
   require have_same_steps(before, after)
   claim every choice: List<Hit> { has_choice(before, choice) == has_choice(after, choice) }
-
-  prove every choice: List<Hit> {
-    every path: List<Size> {
-      is_path_of(before, path, choice) == is_path_of(after, path, choice)
-    }
-  }
 }
 
 spec fn is_node_linked(previous: [Node], node: Node, criterion: Criterion) -> Bool {
@@ -344,13 +338,6 @@ proof fn narrowing_keeps_best_prefix(
 
   if word > 0 {
     narrowing_keeps_best_prefix(before, after, criterion, points, path, choice, word - 1)
-    prove are_steps_narrowed(
-      before[word - 1],
-      after[word - 1],
-      before[word],
-      after[word],
-      criterion,
-    )
     prove is_step_narrowed(
       before[word - 1],
       after[word - 1],
@@ -359,14 +346,6 @@ proof fn narrowing_keeps_best_prefix(
       after[word][path[word]],
       criterion,
     )
-    prove criterion.exact_points(choice[..word + 1])
-      == criterion.exact_points(choice[..word])
-        + criterion.pair_points(choice[word - 1], choice[word])
-        + criterion.hit_points(choice[word])
-    prove gets_to(before, path, word)
-      == (gets_to(before, path, word - 1) and goes_on(before, path, word - 1))
-    prove gets_to(after, path, word)
-      == (gets_to(after, path, word - 1) and goes_on(after, path, word - 1))
   }
 }
 
@@ -383,16 +362,9 @@ proof fn narrowing_keeps_best_path(
   claim is_path_of(after, path, choice)
     == (is_path_of(before, path, choice) and criterion.exact_points(choice) == points)
 
-  prove spells(before, path, choice) == spells(after, path, choice)
-
   if after.size > 0 and spells(before, path, choice) {
     last = after.size - 1
     narrowing_keeps_best_prefix(before, after, criterion, points, path, choice, last)
-    prove choice[..last + 1] == choice
-    prove is_path_from(before, path, 0)
-      == (gets_to(before, path, last) and goes_on(before, path, last))
-    prove is_path_from(after, path, 0)
-      == (gets_to(after, path, last) and goes_on(after, path, last))
   }
 }
 

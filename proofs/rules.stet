@@ -55,20 +55,6 @@ internal proof fn survivor_earns_each_score(
   }
 }
 
-internal proof fn one_more_criterion(
-  criteria: [Criterion],
-  count: Int,
-  a: Candidate,
-  b: Candidate,
-) {
-  require 0 <= count < criteria.size
-  claim leads(criteria, count + 1, a, b)
-    == (leads(criteria, count, a, b) or wins_on(criteria, count, a, b))
-  claim ties(criteria, count + 1, a, b)
-    == (ties(criteria, count, a, b)
-      and best_score(criteria, count, a) == best_score(criteria, count, b))
-}
-
 internal proof fn a_lead_is_never_overturned(
   criteria: [Criterion],
   count: Int,
@@ -103,12 +89,7 @@ proof fn leading_is_transitive(
     leads(criteria, count, a, c)
   }
 
-  if count > 0 {
-    leading_is_transitive(criteria, count - 1, a, b, c)
-    one_more_criterion(criteria, count - 1, a, b)
-    one_more_criterion(criteria, count - 1, b, c)
-    one_more_criterion(criteria, count - 1, a, c)
-  }
+  if count > 0 { leading_is_transitive(criteria, count - 1, a, b, c) }
 }
 
 proof fn one_leads_or_they_tie(criteria: [Criterion], count: Int, a: Candidate, b: Candidate) {
@@ -116,11 +97,7 @@ proof fn one_leads_or_they_tie(criteria: [Criterion], count: Int, a: Candidate, 
   decreases count
   claim leads(criteria, count, a, b) or leads(criteria, count, b, a) or ties(criteria, count, a, b)
 
-  if count > 0 {
-    one_leads_or_they_tie(criteria, count - 1, a, b)
-    one_more_criterion(criteria, count - 1, a, b)
-    one_more_criterion(criteria, count - 1, b, a)
-  }
+  if count > 0 { one_leads_or_they_tie(criteria, count - 1, a, b) }
 }
 
 proof fn winner_has_an_earlier_place(
@@ -139,7 +116,6 @@ proof fn winner_has_an_earlier_place(
   if candidates.size > 0 {
     winner_has_an_earlier_place(criteria, candidates[..candidates.size - 1], a, b)
     beating_is_transitive(criteria, candidates[candidates.size - 1], a, b)
-    prove not beats(criteria, a, a)
   }
 }
 
@@ -156,11 +132,5 @@ internal proof fn places_follow_the_order(
   claim (place(criteria, candidates, a) == place(criteria, candidates, b)) == (a.id == b.id)
 
   one_leads_or_they_tie(criteria, criteria.size, a, b)
-  if a.id == b.id {
-    prove identical(a, b)
-  } else {
-    prove beats(criteria, a, b) or beats(criteria, b, a)
-    if beats(criteria, a, b) { winner_has_an_earlier_place(criteria, candidates, a, b) }
-    if beats(criteria, b, a) { winner_has_an_earlier_place(criteria, candidates, b, a) }
-  }
+  if beats(criteria, a, b) { winner_has_an_earlier_place(criteria, candidates, a, b) }
 }
