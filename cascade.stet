@@ -51,6 +51,7 @@ pub fn rank(criteria: [Criterion], candidates: [Candidate], offset: Size, limit:
     }
   }
 
+  // Each pair of neighbors has its true reason.
   claim if succeeds { result.decisions.size == max(result.results.size - 1, 0) }
   claim if succeeds {
     every i, decision in result.decisions {

@@ -113,6 +113,9 @@ internal fn Criterion.points(self, hits: [Hit]) -> Int {
 
 // The score of a candidate whose chosen hits earn these points. It's none for a missing attribute.
 internal fn Criterion.score(self, candidate: Candidate, points: Int) -> Value? {
+  require points > Int.min_value()
+  claim never panics
+
   match self {
     :words => :number(candidate.hits.count(hits => not hits.is_empty()))
     :typos => :number(-points)

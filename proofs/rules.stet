@@ -134,3 +134,18 @@ internal proof fn places_follow_the_order(
   one_leads_or_they_tie(criteria, criteria.size, a, b)
   if beats(criteria, a, b) { winner_has_an_earlier_place(criteria, candidates, a, b) }
 }
+
+internal proof fn later_criteria_change_no_survivors(
+  criteria: [Criterion],
+  longer: [Criterion],
+  count: Int,
+  candidate: Candidate,
+) {
+  require criteria.is_prefix_of(longer), 0 <= count <= criteria.size
+  decreases count
+  claim survivors(longer, count, candidate) == survivors(criteria, count, candidate)
+
+  if count > 0 {
+    later_criteria_change_no_survivors(criteria, longer, count - 1, candidate)
+  }
+}
