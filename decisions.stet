@@ -63,7 +63,6 @@ internal fn judge(criteria: [Criterion], candidate: Candidate) -> Ranked {
   claim is_judgement(result, criteria, candidate)
 
   var kept = Interpretations.new(candidate.hits)
-  proof rules.all_survive_at_first(criteria, candidate)
   for index, criterion in criteria {
     invariant are_survivors(kept, criteria, index, candidate)
 

@@ -58,9 +58,7 @@ proof fn one_place_has_one_result(
       and shuffled.first_where(
         y => is_judgement(b, criteria, y) and place(criteria, shuffled, y) == at
       ) is some(y) {
-    prove place(criteria, candidates, y) == at
     rules.places_follow_the_order(criteria, candidates, x, y)
-    prove identical(x, y)
   }
 }
 
@@ -71,8 +69,6 @@ pub fn nobody_is_lost(criteria: [Criterion], candidates: [Candidate], which: Siz
 
   whole = rank(criteria, candidates, offset: 0, limit: candidates.size).results
   spec at = place(criteria, candidates, candidates[which])
-  prove not beats(criteria, candidates[which], candidates[which])
-  prove 0 <= at < whole.size
   prove every other in candidates {
     if place(criteria, candidates, other) == at { other.id == candidates[which].id }
   } by {
@@ -100,8 +96,9 @@ pub fn later_criteria_overturn_nothing(
     best_score(longer, index, a) == best_score(criteria, index, a)
       and best_score(longer, index, b) == best_score(criteria, index, b)
   } by {
+    // On the earlier criteria, a's scores are what they were.
     rules.later_criteria_change_no_survivors(criteria, longer, index, a)
-    rules.later_criteria_change_no_survivors(criteria, longer, index, b)
+    rules.later_criteria_change_no_survivors(criteria, longer, index, b)  // And so are b's.
   }
 
   before.reason is :lower_id or after == before

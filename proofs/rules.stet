@@ -67,29 +67,6 @@ internal proof fn a_lead_is_never_overturned(
 
 proof fn beating_is_transitive(criteria: [Criterion], a: Candidate, b: Candidate, c: Candidate) {
   claim if beats(criteria, a, b) and beats(criteria, b, c) { beats(criteria, a, c) }
-
-  leading_is_transitive(criteria, criteria.size, a, b, c)
-}
-
-proof fn leading_is_transitive(
-  criteria: [Criterion],
-  count: Int,
-  a: Candidate,
-  b: Candidate,
-  c: Candidate,
-) {
-  require 0 <= count <= criteria.size
-  decreases count
-  claim if leads(criteria, count, a, b)
-      and (leads(criteria, count, b, c) or ties(criteria, count, b, c)) {
-    leads(criteria, count, a, c)
-  }
-
-  claim if ties(criteria, count, a, b) and leads(criteria, count, b, c) {
-    leads(criteria, count, a, c)
-  }
-
-  if count > 0 { leading_is_transitive(criteria, count - 1, a, b, c) }
 }
 
 proof fn one_leads_or_they_tie(criteria: [Criterion], count: Int, a: Candidate, b: Candidate) {
