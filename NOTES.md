@@ -11,3 +11,11 @@
 4. The reason given for a pair of results is the first criterion on which they differ, with their real scores.
 5. The order in which candidates and hits are supplied changes nothing.
 6. A criterion is only worked out for the tied groups that reach the requested page.
+
+## Other rules
+- A candidate with no hits is still ranked, so a search with no words can be ordered by attributes alone.
+- An attribute that no candidate has, such as a misspelled one, isn't an error. It ties them all.
+- A page with a limit of 0, or an offset past the last candidate, is empty and isn't an error.
+- A repeated id is refused whichever page is asked for, even an empty one.
+- A field that's listed twice in `:field_importance` earns the points of its first place.
+- If several choices of hits tie on every criterion, the same one is always shown.

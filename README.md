@@ -1,3 +1,79 @@
 # cascade
 
-A Stet package that ranks search matches by an ordered list of criteria. SPEC.md describes it.
+A Stet package that ranks search matches by an ordered list of criteria, in which each one only breaks the ties that the earlier ones left. You supply each candidate's word hits and attributes. It returns a page of results, and the criterion that decided between each pair of neighbors.
+
+## Using it
+Add this folder to your program with `stet add DIR shop/cascade`. This ranks three matches for "wool socks":
+
+```stet
+import shop/cascade { Candidate, Criterion, Hit }
+
+const title: u32 = 0
+const description: u32 = 1
+
+fn product(id: Int, cents: Int, wool: [Hit], socks: [Hit]) -> Candidate {
+  Candidate { id, hits: [wool, socks], attributes: Map.of_pairs([("price", :number(cents))]) }
+}
+
+fn main() {
+  criteria: List<Criterion> = [
+    :words,
+    :typos,
+    :closeness(8),
+    :field_importance([title, description]),
+    :lowest("price"),
+  ]
+
+  wool = Hit { field: title, position: 0 }
+  socks = Hit { field: title, position: 1 }
+  sacks = Hit { field: title, position: 1, typos: 1 }
+  candidates = [
+    product(1, 700, [wool], [sacks]),
+    product(2, 1400, [wool], [socks]),
+    product(3, 900, [wool], [socks]),
+  ]
+
+  page = cascade.rank(criteria, candidates, offset: 0, limit: 20)
+  for decision in page.decisions { Console.print("{decision}") }
+}
+```
+```text
+3 beats 2 on lowest price: 900 against 1400
+2 beats 1 on typos: 0 against 1
+```
+
+demo/main.stet is a longer example, which finds the hits too. Build it with `stet build demo/main.stet -o tmp/demo`.
+
+| Call | What it returns |
+|-|-|
+| `rank(criteria, candidates, offset, limit)` | A `Page`. Each of its `results` has an id, a score for each criterion, and the hits that it was judged on, which are the ones to highlight. `decisions[i]` says why result `i` beats the next. `scored` says how many candidates each criterion had to look at. |
+| `explain(criteria, a, b)` | The `Decision` between any two candidates, such as the last on one page and the first on the next. |
+
+Both fail with `DuplicateId` if two candidates share an id. For the next page, add the limit to the offset, and pass the same candidates in any order.
+
+## Criteria
+They can come in any order, and more than once. Candidates that tie on all of them go by lower id.
+
+| Criterion | What comes first |
+|-|-|
+| `:words` | More of the query's words have a hit. |
+| `:typos` | Fewer typos in total. |
+| `:closeness(reach)` | More points, added up over each two successive matched words. A pair that's side by side in one field earns `reach`, less one for each word in between, and less one more if it's in the wrong order. It never earns less than 0, which is what hits in different fields or at one position get. 8 is a good reach. |
+| `:field_importance(fields)` | More points, added up over the matched words. A hit in the last listed field earns 1, one in the field before it earns 2, and so on. Other fields earn 0. |
+| `:highest(name)`, `:lowest(name)` | A higher or lower attribute. A value is a whole `:number`, such as cents or tenths of a star, or a `:text`, which is compared by its bytes. In both directions, numbers come before texts, and candidates without the attribute come last. |
+
+A word may have many hits, and a candidate is judged on just one for each word. Each criterion keeps only the choices that are best for it, and the next picks among those. So with typos before closeness, a misspelled word can't earn closeness if the right spelling is also there.
+
+## Speed
+A criterion is only worked out for the tied groups that reach the page, and a candidate's choices of hits are never listed one by one. With three words and the five criteria above, test/large.stet finds the first page of 10,000 candidates in about 5 ms, and of a million in under a second. One text with a million hits also takes under a second.
+
+## What's proved
+rules.stet defines the right ranking, by listing every choice of hits. On any input for which a call returns:
+- A page has exactly the candidates at its places in the full ranking, with the same scores, whatever order the candidates are supplied in. The full ranking has each candidate once.
+- Once a criterion decides a pair, no later one changes that decision.
+- All of a result's scores come from the hits that it shows, one for each word that was found, and no other choice of hits would do better on the criteria in their order.
+- Each decision names the first criterion on which the two differ, with their scores, or says rightly that only the id separates them.
+
+It's also proved that a call fails exactly when two ids are the same, and that `rank` always ends.
+
+The proofs take each criterion's own formula and direction from the code, so the table of criteria is only tested, by examples and against a separate slow model. Also only tested are the skipping of groups that miss the page, that the order of the input doesn't change which hits are shown, the wording of a decision, and speed. Some indexes and the sums of points are checked at run time.
