@@ -37,7 +37,10 @@ DuplicateId is Shown {
 // the last candidate is empty.
 pub fn rank(criteria: [Criterion], candidates: [Candidate], offset: Size, limit: Size) -> Page
     fails DuplicateId {
+  claim terminates
   claim succeeds == have_unique_ids(candidates)
+
+  // The page has the candidates whose places in the full ranking start at the offset.
   claim if succeeds {
     result.results.size == (candidates.size - offset).clamp(0, limit)
   }
