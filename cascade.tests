@@ -32,6 +32,51 @@ test "a decision reads as a sentence" {
     == "1 beats 3 on lower id, after a tie on every criterion"
 }
 
+// The match has no `else`, so a new criterion can't be added without its sentence.
+fn expected_sentence(criterion: Criterion) -> Str {
+  match criterion {
+    :words => "1 beats 2 on words matched: 3 against 2"
+    :typos => "1 beats 2 on typos: 0 against 4"
+    :closeness(_) => "1 beats 2 on word closeness: 16 against 5"
+    :field_importance(_) => "1 beats 2 on field importance: 6 against 2"
+    :highest(_) => "1 beats 2 on highest price: 900 against -50"
+    :lowest(_) => "2 beats 1 on lowest price: -50 against 900"
+  }
+}
+
+test "each criterion's sentence has its name, its direction and the winner's score first" {
+  exact = priced(1, 900, [[at(0)], [at(1)], [at(2)]])
+  loose =
+    priced(2, -50, [[Hit { field: 1, position: 0, typos: 4 }], [], [Hit { field: 1, position: 4 }]])
+  criteria: List<Criterion> = [
+    :words,
+    :typos,
+    :closeness(8),
+    :field_importance([0, 1]),
+    :highest("price"),
+    :lowest("price"),
+  ]
+
+  for criterion in criteria {
+    expect "{explain([criterion], exact, loose)}" == expected_sentence(criterion)
+    expect "{explain([criterion], loose, exact)}" == expected_sentence(criterion)
+  }
+}
+
+test "a sentence quotes a text, so that it can't be taken for a number" {
+  acme = Candidate { id: 1, attributes: Map.of_pairs([("brand", :text("Acme"))]) }
+  seven = Candidate { id: 2, attributes: Map.of_pairs([("brand", :text("7"))]) }
+  number = Candidate { id: 3, attributes: Map.of_pairs([("brand", :number(7))]) }
+  expect "{explain([:highest("brand")], acme, seven)}"
+    == `1 beats 2 on highest brand: "Acme" against "7"`
+  expect "{explain([:highest("brand")], seven, number)}"
+    == `3 beats 2 on highest brand: 7 against "7"`
+}
+
+test "a refusal says which id is repeated" {
+  expect "{DuplicateId { id: -4 }}" == "two candidates have the id -4"
+}
+
 test "two candidates with one id can't be explained" {
   expect explain([:lowest("price")], priced(4, 1), priced(4, 2)) fails DuplicateId { id: 4 }
 }
