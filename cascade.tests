@@ -84,7 +84,7 @@ test "two candidates with one id can't be explained" {
 test "explain agrees with the model, whichever candidate is given first" (seed: u64) {
   var rng = random.new(seed)
   criteria = samples.criteria(edit rng)
-  pair = List.filled_by(2, id => samples.candidate(edit rng, id, words: 3, most_hits: 3))
+  pair = List.filled_by(2, id => samples.candidate(edit rng, id, most_words: 4, most_hits: 3))
   order = model.full_ranking(criteria, pair)
   expect explain(criteria, pair[0], pair[1]) == model.decision(criteria, order[0], order[1])
   expect explain(criteria, pair[1], pair[0]) == model.decision(criteria, order[0], order[1])
@@ -113,6 +113,20 @@ test "a page has its results, their hits and scores, and a decision for each pai
 
 test "with no criteria, the order is by id" {
   expect ids(rank([], [priced(5, 0), priced(-2, 0), priced(3, 0)], offset: 1, limit: 5)) == [3, 5]
+}
+
+test "an attribute that no candidate has ties them all, and leaves it to the next criterion" {
+  page = rank([:highest("prise"), :lowest("price")], [priced(1, 20), priced(2, 10)], 0, 5)
+  expect page.results.map(result => result.scores) == [[none, :number(10)], [none, :number(20)]]
+}
+
+test "a candidate with fewer lists of hits is ranked as if the other words weren't found" {
+  short = Candidate { id: 1, hits: [[at(0)]] }
+  padded = Candidate { id: 2, hits: [[at(0)], [], []] }
+  long = Candidate { id: 3, hits: [[at(0)], [], [at(90)]] }
+  page = rank([:words, :closeness(255)], [short, padded, long], offset: 0, limit: 5)
+  expect ids(page) == [3, 1, 2]
+  expect page.decisions[1].reason is :lower_id
 }
 
 test "a page with no room, no candidates or a start past the end is empty, and takes no scoring" {

@@ -7,6 +7,17 @@ test "closeness loses a point for each word in between, and one more for the wro
   expect closeness.points([at(0), at(1), at(3)]) == 15
 }
 
+test "each reach runs out where the table says, in both orders" {
+  for reach in 0..=255 {
+    closeness = Criterion.closeness(u8(reach))
+    for between in 0..=257 {
+      (early, late) = (at(10), at(u32(11 + between)))
+      expect closeness.points([early, late]) == max(reach - between, 0)
+      expect closeness.points([late, early]) == max(reach - between - 1, 0)
+    }
+  }
+}
+
 test "hits in different fields, at the same place or at opposite ends aren't close" {
   closeness = Criterion.closeness(8)
   expect closeness.points([at(0), at(1, field: 1)]) == 0
@@ -17,6 +28,11 @@ test "hits in different fields, at the same place or at opposite ends aren't clo
 test "the last listed field earns one point, each earlier one earns one more, and others none" {
   importance = Criterion.field_importance([7, 2, 5])
   expect [7, 2, 5, 0].map(field => importance.points([at(0, u32(field))])) == [3, 2, 1, 0]
+}
+
+test "a field that's listed twice earns the points of its first place" {
+  importance = Criterion.field_importance([7, 2, 7])
+  expect [7, 2].map(field => importance.points([at(0, u32(field))])) == [3, 2]
 }
 
 test "words counts the words that were found, and not their hits" {

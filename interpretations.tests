@@ -53,7 +53,7 @@ test "each criterion keeps the best of what the earlier ones kept" (seed: u64) {
   var rng = random.new(seed)
   for _ in 0..10 {
     criteria = samples.criteria(edit rng)
-    candidate = samples.candidate(edit rng, id: 0, words: rng.below(5), most_hits: 4)
+    candidate = samples.candidate(edit rng, id: 0, most_words: rng.below(6), most_hits: 4)
     best = model.best_scores(criteria, candidate)
 
     var kept = Interpretations.new(candidate.hits)
