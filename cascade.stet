@@ -6,7 +6,7 @@ pub module
 import ./buckets
 import ./criteria
 import ./decisions { decide, explains, is_judgement, judge }
-import ./rules { have_unique_ids, place }
+import ./rules { have_unique_ids, is_lowest_repeated_id, place }
 
 pub type Hit = criteria.Hit
 pub type Value = criteria.Value
@@ -26,7 +26,8 @@ pub data Page {
   scored: List<Size>,
 }
 
-// Two candidates have the same id, so nothing could put them in a stable order.
+// Two candidates have the same id, so nothing could put them in a stable order. If several ids
+// are repeated, this is the lowest.
 pub data DuplicateId { id: Int }
 
 DuplicateId is Shown {
@@ -39,6 +40,7 @@ pub fn rank(criteria: [Criterion], candidates: [Candidate], offset: Size, limit:
     fails DuplicateId {
   claim terminates
   claim succeeds == have_unique_ids(candidates)
+  claim if fails DuplicateId(refused) { is_lowest_repeated_id(candidates, refused.id) }
 
   // The page has the candidates whose places in the full ranking start at the offset.
   claim if succeeds {
@@ -91,20 +93,29 @@ pub fn rank(criteria: [Criterion], candidates: [Candidate], offset: Size, limit:
 
 fn check_ids(candidates: [Candidate]) fails DuplicateId {
   claim succeeds == have_unique_ids(candidates)
+  claim if fails DuplicateId(refused) { is_lowest_repeated_id(candidates, refused.id) }
 
-  var seen = Set<Int>()
+  // Stopping at the first repeat would make the failure depend on the candidates' order.
+  var seen = Set<Int>(), lowest: Int? = none
   for at, candidate in candidates {
     invariant every id: Int {
       seen.has(id) == any i in 0..at { candidates[i].id == id }
     }
 
-    if not seen.add(candidate.id) { fail DuplicateId { id: candidate.id } }
+    invariant (lowest is none) == have_unique_ids(candidates[..at])
+    invariant if lowest is some(id) { is_lowest_repeated_id(candidates[..at], id) }
+
+    if not seen.add(candidate.id) { lowest = min(candidate.id, lowest else candidate.id) }
   }
+
+  if lowest is some(id) { fail DuplicateId { id } }
 }
 
 // Says which of any two candidates comes first, and why.
 pub fn explain(criteria: [Criterion], a: Candidate, b: Candidate) -> Decision fails DuplicateId {
+  claim terminates
   claim fails == (a.id == b.id)
+  claim if fails DuplicateId(refused) { refused.id == a.id }
   claim if succeeds {
     explains(result, criteria, a, b) or explains(result, criteria, b, a)
   }

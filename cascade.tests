@@ -147,6 +147,13 @@ test "a repeated id is refused on every page, even if it's far from that page" {
   ) fails DuplicateId { id: 7 }
 }
 
+test "the lowest repeated id is the one that's refused, in any order" {
+  for order in [[1, 1, 2, 2], [2, 2, 1, 1], [2, 1, 2, 1], [1, 2, 2, 1]] {
+    candidates = [priced(0, 0)] + order.map(id => priced(id, 0))
+    expect rank([], candidates, offset: 0, limit: 5) fails DuplicateId { id: 1 }
+  }
+}
+
 test "later criteria only score the tied groups that reach the page" {
   // There are ten at each price.
   candidates = List.filled_by(1000, id => priced(id, id / 10, [[at(0, u8(id % 2))]]))

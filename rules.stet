@@ -96,3 +96,15 @@ internal spec fn have_unique_ids(candidates: [Candidate]) -> Bool {
     every i in 0..j { candidates[i].id != candidates[j].id }
   }
 }
+
+// Whether two of the candidates have this id, and no two have a lower one.
+internal spec fn is_lowest_repeated_id(candidates: [Candidate], id: Int) -> Bool {
+  (any j in 0..candidates.size {
+    any i in 0..j { candidates[i].id == id and candidates[j].id == id }
+  })
+    and every j in 0..candidates.size {
+      every i in 0..j {
+        if candidates[i].id == candidates[j].id { id <= candidates[j].id }
+      }
+    }
+}
