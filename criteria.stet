@@ -1,5 +1,7 @@
 // What a candidate is, and what each criterion makes of it for one given choice of word hits.
 
+part formulas, proofs/criteria
+
 // A place where one of the query's words was found.
 pub data Hit {
   field: u32,     // The caller's own number for the field, such as 0 for the title.
@@ -79,31 +81,15 @@ internal fn Criterion.pair_points(self, first: Hit, second: Hit) -> Int {
   max(Int(reach) - penalty, 0)
 }
 
-internal spec fn found_words(hits: [List<Hit>]) -> [List<Hit>] {
-  hits.filter(word => word.size > 0)
-}
-
-// An interpretation has one hit for each word that was found, in the query's order.
-internal spec fn is_interpretation(hits: [List<Hit>], choice: [Hit]) -> Bool {
-  choice.size == found_words(hits).size
-    and every word, hit in choice { found_words(hits)[word].has(hit) }
-}
-
-internal spec fn Criterion.exact_points(self, hits: [Hit]) -> Int {
-  claim result >= -255 * hits.size
-  claim if not @depends_on_choice() { result == 0 }
-
-  last = hits.last() else return 0
-  pair = if hits.size > 1 { @pair_points(hits[hits.size - 2], last) } else { 0 }
-  @exact_points(hits[..hits.size - 1]) + pair + @hit_points(last)
-}
-
 // The points that an interpretation earns.
 internal fn Criterion.points(self, hits: [Hit]) -> Int {
   claim result == @exact_points(hits)
 
   var total = 0
   for at, hit in hits {
+    invariant total == @exact_points(hits[..at])
+
+    proof points_add_up(self, hits, at)
     total += @hit_points(hit)
     if at > 0 { total += @pair_points(hits[at - 1], hit) }
   }
@@ -115,6 +101,7 @@ internal fn Criterion.points(self, hits: [Hit]) -> Int {
 internal fn Criterion.score(self, candidate: Candidate, points: Int) -> Value? {
   require points > Int.min_value()
   claim never panics
+  claim result == @exact_score(candidate, points)
 
   match self {
     :words => :number(candidate.hits.count(hits => not hits.is_empty()))
@@ -127,6 +114,8 @@ internal fn Criterion.score(self, candidate: Candidate, points: Int) -> Value? {
 // Whether score a is better than score b. In either direction, numbers come before texts and a
 // missing attribute comes last, so that a product with no price is never shown as the cheapest.
 internal fn Criterion.prefers(self, a: Value?, b: Value?) -> Bool {
+  claim result == @puts_first(a, b)
+
   first = a else return false
   second = b else return true
   is_ascending = self is :typos | :lowest(_)

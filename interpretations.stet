@@ -11,7 +11,7 @@
 
 part proofs/interpretations
 
-import ./criteria { Criterion, Hit, found_words, is_interpretation }
+import ./criteria { Criterion, Hit, found_words, is_interpretation, points_add_up }
 
 internal type Interpretations { columns: List<List<Node>> }
   claim is_connected(@columns)

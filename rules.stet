@@ -48,9 +48,7 @@ internal spec fn best_score(criteria: [Criterion], index: Int, candidate: Candid
 
   require 0 <= index < criteria.size
 
-  // No call that returns has points outside an Int, since adding them up would panic.
-  points = best_points(criteria, index, candidate)
-  if points.abs() <= Int.max_value() { criteria[index].score(candidate, points) } else { none }
+  criteria[index].exact_score(candidate, best_points(criteria, index, candidate))
 }
 
 // Whether a and b have the same scores on the first `count` criteria.
@@ -67,7 +65,7 @@ internal spec fn wins_on(criteria: [Criterion], index: Int, a: Candidate, b: Can
   require 0 <= index < criteria.size
 
   ties(criteria, index, a, b)
-    and criteria[index].prefers(best_score(criteria, index, a), best_score(criteria, index, b))
+    and criteria[index].puts_first(best_score(criteria, index, a), best_score(criteria, index, b))
 }
 
 // Whether a wins on one of the first `count` criteria.

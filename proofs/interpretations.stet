@@ -336,6 +336,7 @@ proof fn narrowing_keeps_best_prefix(
     == (gets_to(before, path, word)
       and criterion.exact_points(choice[..word + 1]) == after[word][path[word]].points)
 
+  points_add_up(criterion, choice, word)
   if word > 0 {
     narrowing_keeps_best_prefix(before, after, criterion, points, path, choice, word - 1)
     prove is_step_narrowed(
