@@ -3,6 +3,9 @@
 
 pub module
 
+must not panic
+must terminate
+
 import ./buckets
 import ./criteria
 import ./decisions { decide, explains, is_judgement, judge }
@@ -10,6 +13,8 @@ import ./rules { have_unique_ids, is_lowest_repeated_id, place }
 
 pub type Hit = criteria.Hit
 pub type Value = criteria.Value
+pub type WordHits = criteria.WordHits
+pub type Fields = criteria.Fields
 pub type Candidate = criteria.Candidate
 pub type Criterion = criteria.Criterion
 pub type Ranked = decisions.Ranked
@@ -39,6 +44,7 @@ DuplicateId is Shown {
 pub fn rank(criteria: [Criterion], candidates: [Candidate], offset: Size, limit: Size) -> Page
     fails DuplicateId {
   claim terminates
+  claim never panics
   claim succeeds == have_unique_ids(candidates)
   claim if fails DuplicateId(refused) { is_lowest_repeated_id(candidates, refused.id) }
 
@@ -114,6 +120,7 @@ fn check_ids(candidates: [Candidate]) fails DuplicateId {
 // Says which of any two candidates comes first, and why.
 pub fn explain(criteria: [Criterion], a: Candidate, b: Candidate) -> Decision fails DuplicateId {
   claim terminates
+  claim never panics
   claim fails == (a.id == b.id)
   claim if fails DuplicateId(refused) { refused.id == a.id }
   claim if succeeds {

@@ -192,6 +192,20 @@ test "any page is that part of the model's full ranking" (seed: u64) {
   })
 }
 
+test "any input at all gets a page of the right size, or a refusal for an id that it repeats" (
+  criteria: List<Criterion>,
+  candidates: List<Candidate>,
+  offset: Size,
+  limit: Size,
+) {
+  page = rank(criteria, candidates, offset, limit) catch refused {
+    expect candidates.count(candidate => candidate.id == refused.id) > 1
+    return
+  }
+
+  expect page.results.size == (candidates.size - offset).clamp(0, limit)
+}
+
 test "pages of any sizes join up, even if the input is shuffled between them" (seed: u64) {
   var rng = random.new(seed)
   criteria = samples.criteria(edit rng)

@@ -14,11 +14,18 @@ Hit is Ordered
 // An attribute's value, or a candidate's score on a criterion.
 pub type Value = number(Int) | text(Text)
 
+// A hit earns at most a point for each listed field, and a score adds those up over the words. So
+// with no more than this many of either, a score always fits in an Int.
+internal const longest_list = 1 << 31
+
+pub type WordHits = List<List<Hit>> where it.size <= longest_list
+pub type Fields = List<u32> where it.size <= longest_list
+
 pub data Candidate {
   // Breaks the ties that the criteria leave, so it has to be unique and the same for each page.
   id: Int,
   // A list for each word of the query, in the query's order. It's empty if the word wasn't found.
-  hits: List<List<Hit>> = [],
+  hits: WordHits = [],
   attributes: Map<Text, Value> = Map(),
 }
 
@@ -30,7 +37,7 @@ pub type Criterion =
   // The chosen hits are closer together. The number is the most points that a pair can earn.
   | closeness(u8)
   // The chosen hits are in more important fields. The list has the most important first.
-  | field_importance(List<u32>)
+  | field_importance(Fields)
   // The named attribute is higher.
   | highest(Text)
   // The named attribute is lower.
@@ -83,6 +90,7 @@ internal fn Criterion.pair_points(self, first: Hit, second: Hit) -> Int {
 
 // The points that an interpretation earns.
 internal fn Criterion.points(self, hits: [Hit]) -> Int {
+  proved require hits.size <= longest_list
   claim result == @exact_points(hits)
 
   var total = 0

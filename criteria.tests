@@ -47,6 +47,11 @@ test "typos add up past what one hit can hold, and fewer is better" {
   expect Criterion.typos.prefers(:number(0), :number(1))
 }
 
+test "a long list of fields gives each of them its own points" {
+  importance = Criterion.field_importance(List.filled_by(70_000, field => u32(field)))
+  expect importance.points([at(0), at(0, field: 1), at(0, field: 69_999)]) == 140_000
+}
+
 test "an attribute is looked up by its name" {
   candidate = Candidate { id: 1, attributes: Map.of_pairs([("price", :number(950))]) }
   expect Criterion.lowest("price").score(candidate, 0) == :number(950)

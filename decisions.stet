@@ -79,6 +79,7 @@ internal fn judge(criteria: [Criterion], candidate: Candidate) -> Ranked {
 
 // Decides between two candidates that were judged on these criteria, given in either order.
 internal fn decide(criteria: [Criterion], a: Ranked, b: Ranked) -> Decision {
+  require a.scores.size == criteria.size, b.scores.size == criteria.size
   claim every x: Candidate {
     every y: Candidate {
       if is_judgement(a, criteria, x) and is_judgement(b, criteria, y) and a.id != b.id {
@@ -98,6 +99,8 @@ internal fn decide(criteria: [Criterion], a: Ranked, b: Ranked) -> Decision {
 }
 
 fn win(winner: Ranked, loser: Ranked, index: Size, criterion: Criterion) -> Decision {
+  require index < winner.scores.size, index < loser.scores.size
+
   difference = Difference {
     index,
     criterion,

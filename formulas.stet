@@ -31,7 +31,7 @@ spec fn importance_of(hit: Hit, fields: [u32]) -> Int {
 internal spec fn Criterion.exact_points(self, hits: [Hit]) -> Int {
   opaque
 
-  claim result >= -255 * hits.size
+  claim -255 * hits.size <= result <= longest_list * hits.size
   claim if hits.size == 0 or self is :words | :highest(_) | :lowest(_) { result == 0 }
 
   match self {
@@ -43,7 +43,8 @@ internal spec fn Criterion.exact_points(self, hits: [Hit]) -> Int {
 }
 
 spec fn total_closeness(hits: [Hit], reach: Int) -> Int {
-  claim result >= 0
+  require 0 <= reach <= 255
+  claim 0 <= result <= 255 * hits.size
 
   if hits.size < 2 { return 0 }
   last = hits.size - 1
@@ -52,7 +53,7 @@ spec fn total_closeness(hits: [Hit], reach: Int) -> Int {
 
 // The score that's shown for a candidate whose chosen hits earn these points.
 internal spec fn Criterion.exact_score(self, candidate: Candidate, points: Int) -> Value? {
-  // No call that returns has points outside an Int, since adding them up would panic.
+  // No candidate's hits earn this many, but a spec function needs a value for every input.
   if points.abs() > Int.max_value() { return none }
   match self {
     :words => :number(found_words(candidate.hits).size)

@@ -11,10 +11,10 @@
 
 part proofs/interpretations
 
-import ./criteria { Criterion, Hit, found_words, is_interpretation, points_add_up }
+import ./criteria { Criterion, Hit, found_words, is_interpretation, longest_list, points_add_up }
 
 internal type Interpretations { columns: List<List<Node>> }
-  claim is_connected(@columns)
+  claim is_connected(@columns), @columns.size <= longest_list
 
 type Node {
   hit: Hit,
@@ -32,6 +32,7 @@ internal spec fn Interpretations.has(self, choice: [Hit]) -> Bool { has_choice(@
 
 // Starts with every interpretation of these hits, which have a list for each word.
 internal fn Interpretations.new(hits: [List<Hit>]) -> Interpretations {
+  proved require hits.size <= longest_list
   claim every choice: List<Hit> { result.has(choice) == is_interpretation(hits, choice) }
 
   var columns = List<List<Node>>()
@@ -126,7 +127,7 @@ fn is_before(hit: Hit, field: u32, position: Int) -> Bool {
 
 // Keeps only the paths with the most points, and returns that many.
 fn narrow_columns(edit columns: [List<Node>], criterion: Criterion) -> Int {
-  proved require is_connected(columns), is_linked(columns, criterion)
+  proved require is_connected(columns), is_linked(columns, criterion), columns.size <= longest_list
   claim is_connected(columns)
   claim is_narrowing(old columns, columns, criterion, columns.size, result)
 
@@ -134,6 +135,7 @@ fn narrow_columns(edit columns: [List<Node>], criterion: Criterion) -> Int {
   var hub_points = narrow_column([], edit columns[0], criterion, 0)
   for word in 1..columns.size {
     invariant is_narrowing(old columns, columns, criterion, word, hub_points)
+    invariant are_points_within(columns[word - 1], hub_points, word)
 
     spec before = columns
     spec points_before = hub_points
@@ -145,6 +147,15 @@ fn narrow_columns(edit columns: [List<Node>], criterion: Criterion) -> Int {
       columns[word],
       criterion,
       points_before,
+    )
+    proof points_grow_by_one_word(
+      before[word - 1],
+      before[word],
+      columns[word],
+      criterion,
+      points_before,
+      hub_points,
+      word,
     )
   }
 
@@ -160,6 +171,7 @@ fn narrow_column(
   hub_points: Int,
 ) -> Int {
   proved require is_connected_column(column, previous.size)
+  proved require are_points_within(previous, hub_points, longest_list)
   claim is_connected_column(column, previous.size)
   claim is_hub_narrowed(old column, column, result)
   claim every i, node in column {
@@ -197,6 +209,7 @@ fn narrow_hub(edit column: [Node]) -> Int {
 
 fn Node.narrow(edit self, previous: [Node], criterion: Criterion, hub_points: Int) {
   proved require is_connected_node(self, previous.size)
+  proved require are_points_within(previous, hub_points, longest_list)
   claim is_node_narrowed(old self, self, previous, criterion, hub_points)
   claim @enters_hub == old @enters_hub
 
@@ -217,6 +230,8 @@ fn Node.narrow(edit self, previous: [Node], criterion: Criterion, hub_points: In
 }
 
 fn Node.points_on_to(self, next: Hit, criterion: Criterion) -> Int {
+  require @points <= longest_list * longest_list
+
   @points + criterion.pair_points(@hit, next)
 }
 
@@ -241,8 +256,18 @@ internal fn Interpretations.pick(self) -> List<Hit> {
   hits
 }
 
+// The first node that enters the hub.
 fn hub_entry(column: [Node]) -> Size {
+  proved require column.any(node => node.enters_hub)
   claim result < column.size and column[result].enters_hub
 
-  column.find_where(node => node.enters_hub) else panic("a step to each hub is kept")
+  var at: Size = 0
+  while not column[at].enters_hub {
+    invariant at < column.size, any i in at..column.size { column[i].enters_hub }
+    decreases column.size - at
+
+    at += 1
+  }
+
+  at
 }

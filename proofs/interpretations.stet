@@ -395,3 +395,29 @@ proof fn narrowing_keeps_best_choices(
     narrowing_keeps_best_path(before, after, criterion, points, path, choice)
   }
 }
+
+// No sum of points overflows, since each word adds a limited number.
+
+// Whether these points are no more, and no fewer, than this many words can earn.
+spec fn are_points_within(column: [Node], hub_points: Int, words: Int) -> Bool {
+  -255 * words <= hub_points <= longest_list * words
+    and every node in column { -255 * words <= node.points <= longest_list * words }
+}
+
+proof fn points_grow_by_one_word(
+  previous: [Node],
+  old_column: [Node],
+  column: [Node],
+  criterion: Criterion,
+  points_before: Int,
+  points_after: Int,
+  words: Int,
+) {
+  require are_points_within(previous, points_before, words), column.any(node => node.enters_hub)
+  require is_hub_narrowed(old_column, column, points_after)
+  require every i, node in column {
+    is_node_narrowed(old_column[i], node, previous, criterion, points_before)
+  }
+
+  claim are_points_within(column, points_after, words + 1)
+}
