@@ -137,3 +137,79 @@ pub fn missing_attribute_loses(
   criterion: Criterion = if is_highest { :highest(name) } else { :lowest(name) }
   explain([criterion], lacks, has).winner == has.id
 }
+
+// The lowest price puts the cheaper product first, and the highest price the dearer one.
+pub fn attributes_go_the_way_they_say(
+  name: Text,
+  cheap: Candidate,
+  dear: Candidate,
+  low: Int,
+  high: Int,
+) -> Bool {
+  proved require cheap.attributes.get(name) == :number(low), low < high
+  proved require dear.attributes.get(name) == :number(high)
+  claim if succeeds { result }
+
+  explain([:lowest(name)], cheap, dear).winner == cheap.id
+    and explain([:highest(name)], cheap, dear).winner == dear.id
+}
+
+// A product that has every word of the query beats one that lacks any.
+pub fn a_full_match_beats_a_partial_one(full: Candidate, partial: Candidate) -> Bool {
+  proved require partial.hits.size == full.hits.size
+  proved require full.hits.all(word => word.size > 0), partial.hits.any(word => word.size == 0)
+  claim if succeeds { result }
+
+  explain([:words], partial, full).winner == full.id
+}
+
+// For a query of one word, the right spelling beats a typo, wherever the two are.
+pub fn the_right_spelling_beats_a_typo(right: Hit, wrong: Hit) -> Bool {
+  proved require right.typos == 0, wrong.typos > 0
+  claim succeeds and result
+
+  wins(:typos, [right], [wrong])
+}
+
+// Two words that are side by side and in order beat the same two in any other arrangement.
+pub fn a_phrase_beats_scattered_words(reach: u8, a: Hit, b: Hit, c: Hit, d: Hit) -> Bool {
+  proved require reach > 0, a.field == b.field and b.position == a.position + 1
+  proved require not (c.field == d.field and d.position == c.position + 1)
+  claim succeeds and result
+
+  wins(:closeness(reach), [a, b], [c, d])
+}
+
+// A hit in the field that's listed first beats a hit in any other, whether or not that's listed.
+pub fn the_first_field_beats_the_rest(fields: List<u32>, first: Hit, other: Hit) -> Bool {
+  proved require fields.first() == first.field, other.field != first.field
+  claim succeeds and result
+
+  wins(:field_importance(fields), [first], [other])
+}
+
+// Whether a candidate with just these hits beats one with just the others, and a lower id.
+fn wins(criterion: Criterion, hits: [Hit], others: [Hit]) -> Bool {
+  proved require criterion is :typos | :closeness(_) | :field_importance(_)
+  claim succeeds and result == (criterion.exact_points(hits) > criterion.exact_points(others))
+
+  rival = Candidate { id: 1, hits: others.map(hit => [hit]) }
+  candidate = Candidate { id: 2, hits: hits.map(hit => [hit]) }
+  proof the_only_choice_is_the_best(criterion, rival, others)
+  proof the_only_choice_is_the_best(criterion, candidate, hits)
+  explain([criterion], candidate, rival).winner == 2
+}
+
+proof fn the_only_choice_is_the_best(criterion: Criterion, candidate: Candidate, hits: [Hit]) {
+  require candidate.hits.size == hits.size, every i, hit in hits { candidate.hits[i] == [hit] }
+  claim rules.best_points([criterion], 0, candidate) == criterion.exact_points(hits)
+
+  rules.all_survive_at_first([criterion], candidate)
+  prove criteria.found_words(candidate.hits) == candidate.hits
+  prove is_interpretation(candidate.hits, hits)
+  prove every choice in rules.survivors([criterion], 0, candidate) { choice == hits } by {
+    rules.survivor_earns_each_score([criterion], 0, candidate, choice)
+  }
+
+  rules.survivor_earns_each_score([criterion], 0, candidate, hits)
+}
