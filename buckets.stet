@@ -7,7 +7,7 @@ part proofs/buckets
 import ./criteria { Candidate, Criterion, Hit, Value, is_interpretation }
 import ./decisions { are_survivors }
 import ./interpretations { Interpretations }
-import ./rules { beats, best_score, have_unique_ids, leads, place, survivors, ties }
+import ./rules { beats, best_score, group_reaches, have_unique_ids, leads, place, survivors, ties }
 
 internal data Selection {
   // The page's candidates, best first, by their indexes.
@@ -40,6 +40,12 @@ internal fn select(
     index < candidates.size and place(criteria, candidates, candidates[index]) == start + i
   }
 
+  claim before Contender.face(_, faced, level, candidate) {
+    faced == criteria and group_reaches(criteria, level, candidates, candidate, start, end)
+  }
+
+  claim Contender.face.calls.size == result.scored.sum()
+
   var contenders = List.filled_by(candidates.size, index => Contender { index })
   var scored = List<Size>()
   var ahead: Size = 0  // How many candidates were dropped for coming before the page.
@@ -53,7 +59,10 @@ internal fn select(
     invariant are_current(contenders, criteria, level, candidates)
     invariant are_bucketed(contenders, criteria, level, candidates)
     invariant are_placed(indexes_of(contenders), ahead, criteria, candidates)
+    invariant all_buckets_reach(contenders, start - ahead, end - ahead)
+    invariant Contender.face.calls.size == scored.sum()
 
+    proof kept_groups_reach_the_page(contenders, ahead, criteria, level, candidates, start, end)
     scored.push(contenders.size)
     score_all(edit contenders, criteria, level, candidates)
     split_buckets(edit contenders, criteria, level, candidates)
@@ -100,6 +109,13 @@ fn score_all(
     are_bucketed(contenders, criteria, level, candidates)
   }
 
+  claim Contender.face.calls.size == contenders.size
+  claim before Contender.face(_, faced, faced_level, candidate) {
+    faced == criteria
+      and faced_level == level
+      and any contender in old contenders { identical(candidate, candidates[contender.index]) }
+  }
+
   for edit contender in contenders { contender.face(criteria, level, candidates[contender.index]) }
 }
 
@@ -109,6 +125,16 @@ fn Contender.face(edit self, criteria: [Criterion], level: Size, candidate: Cand
   claim is_current(self, criteria, level + 1, candidate)
   claim @score == best_score(criteria, level, candidate)
   claim @index == old @index, @bucket == old @bucket
+
+  // It works out that one criterion, for that one candidate.
+  claim before Interpretations.keep_best(_, criterion) { criterion == criteria[level] }
+  claim before Criterion.score(criterion, scored, _) {
+    criterion == criteria[level] and identical(scored, candidate)
+  }
+
+  claim Interpretations.keep_best.calls.size <= 1
+  claim never uses Criterion.hit_points except [Interpretations.keep_best]
+  claim never uses Criterion.pair_points except [Interpretations.keep_best]
 
   criterion = criteria[level]
   var points = 0

@@ -9,7 +9,8 @@ must terminate
 import ./buckets
 import ./criteria
 import ./decisions { decide, explains, is_judgement, judge }
-import ./rules { have_unique_ids, is_lowest_repeated_id, place }
+import ./interpretations { Interpretations }
+import ./rules { group_reaches, have_unique_ids, is_lowest_repeated_id, place }
 
 pub type Hit = criteria.Hit
 pub type Value = criteria.Value
@@ -75,6 +76,28 @@ pub fn rank(criteria: [Criterion], candidates: [Candidate], offset: Size, limit:
       }
     }
   }
+
+  // Only the page's own results are judged in full. Anyone else faces a criterion only if it has
+  // tied with one of them on all the earlier ones, and `scored` counts each time that happens.
+  claim before judge(_, candidate) {
+    offset <= place(criteria, candidates, candidate) < offset + limit
+  }
+
+  claim before buckets.Contender.face(_, faced, level, candidate) {
+    faced == criteria
+      and group_reaches(criteria, level, candidates, candidate, offset, offset + limit)
+  }
+
+  claim if succeeds {
+    judge.calls.size == result.results.size
+      and buckets.Contender.face.calls.size == result.scored.sum()
+  }
+
+  // There's no other way to work out a criterion.
+  claim never uses Interpretations.new except [judge, buckets.Contender.face]
+  claim never uses Criterion.hit_points except [judge, buckets.Contender.face]
+  claim never uses Criterion.pair_points except [judge, buckets.Contender.face]
+  claim never uses Criterion.score except [judge, buckets.Contender.face]
 
   check_ids(candidates)
   end = min(offset + limit, candidates.size)

@@ -89,6 +89,21 @@ internal spec fn place(
   candidates.count(other => beats(criteria, other, candidate))
 }
 
+// Whether the group that ties with a candidate on the first `count` criteria has a member whose
+// place is in start..end.
+internal spec fn group_reaches(
+  criteria: [Criterion],
+  count: Int,
+  candidates: [Candidate],
+  candidate: Candidate,
+  start: Int,
+  end: Int,
+) -> Bool {
+  0 <= count <= criteria.size and any member in candidates {
+    ties(criteria, count, member, candidate) and start <= place(criteria, candidates, member) < end
+  }
+}
+
 internal spec fn have_unique_ids(candidates: [Candidate]) -> Bool {
   every j in 0..candidates.size {
     every i in 0..j { candidates[i].id != candidates[j].id }

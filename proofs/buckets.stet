@@ -250,3 +250,129 @@ proof fn ids_break_the_ties(
 
   sorted_contenders_are_in_place(indexes_of(contenders), ahead, criteria, candidates)
 }
+
+// Why the buckets that are kept are just the groups that reach the page.
+
+// Whether every bucket has a member whose index is in start..end.
+spec fn all_buckets_reach(contenders: [Contender], start: Int, end: Int) -> Bool {
+  0 <= start < end <= contenders.size
+    and are_in_bucket_order(contenders)
+    and contenders[0].bucket == contenders[start].bucket
+    and contenders[end - 1].bucket == contenders[contenders.size - 1].bucket
+}
+
+proof fn kept_groups_reach_the_page(
+  contenders: [Contender],
+  ahead: Int,
+  criteria: [Criterion],
+  count: Int,
+  candidates: [Candidate],
+  start: Int,
+  end: Int,
+) {
+  require have_unique_ids(candidates), are_bucketed(contenders, criteria, count, candidates)
+  require are_placed(indexes_of(contenders), ahead, criteria, candidates)
+  require all_buckets_reach(contenders, start - ahead, end - ahead)
+  claim every contender in contenders {
+    contender.index < candidates.size
+      and group_reaches(criteria, count, candidates, candidates[contender.index], start, end)
+  }
+
+  prove every i in 0..contenders.size {
+    contenders[i].index < candidates.size
+      and group_reaches(criteria, count, candidates, candidates[contenders[i].index], start, end)
+  } by {
+    at = max(start - ahead, min(i, end - ahead - 1))
+    prove contenders[at].bucket == contenders[i].bucket
+    a_bucket_fills_its_places(contenders, at, ahead, criteria, count, candidates)
+  }
+}
+
+// The place that goes with an index is taken by a member of the bucket that has that index.
+proof fn a_bucket_fills_its_places(
+  contenders: [Contender],
+  at: Int,
+  ahead: Int,
+  criteria: [Criterion],
+  count: Int,
+  candidates: [Candidate],
+) {
+  require have_unique_ids(candidates), are_bucketed(contenders, criteria, count, candidates)
+  require are_placed(indexes_of(contenders), ahead, criteria, candidates)
+  require are_in_bucket_order(contenders), 0 <= at < contenders.size
+  claim any member in contenders {
+    member.index < candidates.size
+      and member.bucket == contenders[at].bucket
+      and place(criteria, candidates, candidates[member.index]) == ahead + at
+  }
+
+  indexes = indexes_of(contenders)
+  each_place_is_taken(indexes, at, ahead, criteria, candidates)
+  earlier_buckets_beat_later_ones(contenders, criteria, count, candidates)
+  if indexes.find_where(index => place_at(criteria, candidates, index) == ahead + at) is some(j) {
+    prove indexes.count(other => beats_at(criteria, candidates, other, indexes[j])) == at
+    if contenders[j].bucket < contenders[at].bucket {
+      prove j < at
+      few_beat_an_early_bucket(indexes, j, at, criteria, candidates)
+    } else if contenders[j].bucket > contenders[at].bucket {
+      count_splits(indexes, at + 1, indexes.size, indexes[j], criteria, candidates)
+    }
+  }
+}
+
+proof fn few_beat_an_early_bucket(
+  indexes: [Int],
+  j: Int,
+  at: Int,
+  criteria: [Criterion],
+  candidates: [Candidate],
+) {
+  require 0 <= j < at <= indexes.size
+  require every k in at..indexes.size { not beats_at(criteria, candidates, indexes[k], indexes[j]) }
+  claim indexes.count(other => beats_at(criteria, candidates, other, indexes[j])) < at
+
+  count_splits(indexes, 0, at, indexes[j], criteria, candidates)
+  prove not beats_at(criteria, candidates, indexes[..at][j], indexes[j])
+}
+
+spec fn place_at(criteria: [Criterion], candidates: [Candidate], index: Int) -> Int {
+  if 0 <= index < candidates.size { place(criteria, candidates, candidates[index]) } else { -1 }
+}
+
+proof fn each_place_is_taken(
+  indexes: [Int],
+  at: Int,
+  ahead: Int,
+  criteria: [Criterion],
+  candidates: [Candidate],
+) {
+  require have_unique_ids(candidates), are_placed(indexes, ahead, criteria, candidates)
+  require 0 <= at < indexes.size
+  claim any index in indexes { place_at(criteria, candidates, index) == ahead + at }
+
+  prove every i in 0..indexes.size {
+    ahead <= place_at(criteria, candidates, indexes[i]) < ahead + indexes.size
+  } by {
+    few_beat_an_early_bucket(indexes, i, indexes.size, criteria, candidates)
+  }
+
+  prove every j in 0..indexes.size {
+    every i in 0..j {
+      place_at(criteria, candidates, indexes[i]) != place_at(criteria, candidates, indexes[j])
+    }
+  } by {
+    rules.places_follow_the_order(
+      criteria,
+      candidates,
+      candidates[indexes[i]],
+      candidates[indexes[j]],
+    )
+  }
+
+  pigeonhole_in_range(
+    indexes,
+    index => place_at(criteria, candidates, index),
+    ahead,
+    ahead + indexes.size,
+  )
+}
