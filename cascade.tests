@@ -227,6 +227,24 @@ test "pages of any sizes join up, even if the input is shuffled between them" (s
   expect joined == whole.results
 }
 
+test "shuffled and repeated hits, and shuffled candidates, give the very same page" (seed: u64) {
+  var rng = random.new(seed)
+  criteria = samples.criteria(edit rng)
+  var candidates = samples.candidates(edit rng)
+  (offset, limit) = (rng.below(candidates.size + 1), 1 + rng.below(9))
+  before = rank(criteria, candidates, offset, limit)
+
+  rng.shuffle(edit candidates)
+  for edit candidate in candidates {
+    for edit hits in candidate.hits {
+      if rng.choice(hits) is some(hit) { hits.push(hit) }
+      rng.shuffle(edit hits)
+    }
+  }
+
+  expect rank(criteria, candidates, offset, limit) == before
+}
+
 test "adding criteria at the end changes no score, and reorders only the ties" (seed: u64) {
   var rng = random.new(seed)
   criteria = samples.criteria(edit rng)

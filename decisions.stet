@@ -2,7 +2,7 @@
 
 part proofs/decisions
 
-import ./criteria { Candidate, Criterion, Hit, Value, is_interpretation }
+import ./criteria { Candidate, Criterion, Hit, Value, are_same_hits, is_interpretation }
 import ./interpretations { Interpretations }
 import ./rules { best_points, best_score, survivors, ties, wins_on }
 
@@ -41,6 +41,16 @@ internal spec fn is_judgement(result: Ranked, criteria: [Criterion], candidate: 
     }
 }
 
+// Whether these are the hits that are shown, out of the choices that tie on every criterion.
+internal spec fn is_picked(hits: [Hit], criteria: [Criterion], candidate: Candidate) -> Bool {
+  opaque
+  any start: Interpretations {
+    start.is_start_of(candidate.hits)
+      and best_choice(criteria, start) returns _
+      and best_choice(criteria, start) == hits
+  }
+}
+
 // Whether a decision gives the true reason that the winner beats the loser.
 internal spec fn explains(
   decision: Decision,
@@ -60,21 +70,43 @@ internal spec fn explains(
 
 // Scores a candidate on every criterion, by its best interpretation.
 internal fn judge(criteria: [Criterion], candidate: Candidate) -> Ranked {
-  claim is_judgement(result, criteria, candidate)
+  claim is_judgement(result, criteria, candidate), is_picked(result.hits, criteria, candidate)
 
-  var kept = Interpretations.new(candidate.hits)
-  for index, criterion in criteria {
-    invariant are_survivors(kept, criteria, index, candidate)
-
-    spec before = kept
-    points = kept.keep_best(criterion)
-    proof survivors_are_kept(before, kept, points, criteria, index, candidate)
-  }
-
-  hits = kept.pick()
+  start = Interpretations.new(candidate.hits)
+  prove are_survivors(start, criteria, 0, candidate)
+  hits = best_choice(criteria, start)
   proof rules.survivor_earns_each_score(criteria, criteria.size, candidate, hits)
   scores = criteria.map(criterion => criterion.score(candidate, criterion.points(hits)))
   Ranked { id: candidate.id, hits, scores }
+}
+
+// It's given only the interpretations, so the order of the candidate's hits can't sway it.
+fn best_choice(criteria: [Criterion], take kept: Interpretations) -> List<Hit> {
+  claim every candidate: Candidate {
+    if are_survivors(old kept, criteria, 0, candidate) {
+      survivors(criteria, criteria.size, candidate).has(result)
+    }
+  }
+
+  for index, criterion in criteria {
+    invariant every candidate: Candidate {
+      if are_survivors(old kept, criteria, 0, candidate) {
+        are_survivors(kept, criteria, index, candidate)
+      }
+    }
+
+    spec before = kept
+    points = kept.keep_best(criterion)
+    prove every candidate: Candidate {
+      if are_survivors(before, criteria, index, candidate) {
+        are_survivors(kept, criteria, index + 1, candidate)
+      }
+    } by {
+      survivors_are_kept(before, kept, points, criteria, index, candidate)
+    }
+  }
+
+  kept.pick()
 }
 
 // Decides between two candidates that were judged on these criteria, given in either order.

@@ -13,6 +13,15 @@ internal spec fn is_interpretation(hits: [List<Hit>], choice: [Hit]) -> Bool {
     and every word, hit in choice { found_words(hits)[word].has(hit) }
 }
 
+// Whether these have the same hits for each word, in any order and however often each.
+internal spec fn are_same_hits(a: [List<Hit>], b: [List<Hit>]) -> Bool {
+  a.size == b.size and every word in 0..a.size { have_same_members(a[word], b[word]) }
+}
+
+internal spec fn have_same_members(a: [Hit], b: [Hit]) -> Bool {
+  (every hit in a { b.has(hit) }) and every hit in b { a.has(hit) }
+}
+
 // Side by side earns the reach, less one for each word in between and one for the wrong order.
 spec fn closeness_of(first: Hit, second: Hit, reach: Int) -> Int {
   if first.field != second.field or first.position == second.position { return 0 }

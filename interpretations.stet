@@ -11,7 +11,10 @@
 
 part proofs/interpretations
 
-import ./criteria { Criterion, Hit, found_words, is_interpretation, longest_list, points_add_up }
+import ./criteria {
+  Criterion, Hit, are_same_hits, found_words, have_same_members, same_hits_find_the_same_words,
+  is_interpretation, longest_list, points_add_up,
+}
 
 internal type Interpretations { columns: List<List<Node>> }
   claim is_connected(@columns), @columns.size <= longest_list
@@ -30,10 +33,17 @@ type Node {
 // Whether this interpretation is still in the running.
 internal spec fn Interpretations.has(self, choice: [Hit]) -> Bool { has_choice(@columns, choice) }
 
+// Whether this is what `new` makes of these hits.
+internal spec fn Interpretations.is_start_of(self, hits: [List<Hit>]) -> Bool {
+  opaque
+  are_fresh_columns(@columns, found_words(hits))
+}
+
 // Starts with every interpretation of these hits, which have a list for each word.
 internal fn Interpretations.new(hits: [List<Hit>]) -> Interpretations {
   proved require hits.size <= longest_list
   claim every choice: List<Hit> { result.has(choice) == is_interpretation(hits, choice) }
+  claim result.is_start_of(hits)
 
   var columns = List<List<Node>>()
   for word_hits in hits {

@@ -1,10 +1,12 @@
 // The promises in README.md that span several calls, or that say what harm can't happen. This file
 // is only here for its proofs, and the package's users can't import it.
 
-import ./cascade { Candidate, Criterion, Hit, Ranked, explain, rank }
+part proofs/proved
+
+import ./cascade { Candidate, Criterion, Decision, Hit, Page, Ranked, explain, rank }
 import ./criteria { is_interpretation }
-import ./decisions { is_judgement }
-import ./rules { beats, best_score, place, ties, wins_on }
+import ./decisions { explains, is_judgement, is_picked }
+import ./rules { are_same_candidates, beats, best_score, place, ties, wins_on }
 
 // Any page is the same part of the full ranking, even if the candidates come in another order.
 pub fn page_is_part_of_the_whole(
@@ -60,6 +62,53 @@ proof fn one_place_has_one_result(
       ) is some(y) {
     rules.places_follow_the_order(criteria, candidates, x, y)
   }
+}
+
+// Two calls give the same results, down to the hits that they show, and the same decisions, or else
+// refuse the same id. `rearranged` has each candidate's hits and attributes in another order, and
+// `shuffled` then has the candidates in another order too.
+pub fn input_order_changes_nothing(
+  criteria: [Criterion],
+  candidates: [Candidate],
+  rearranged: [Candidate],
+  shuffled: [Candidate],
+  offset: Size,
+  limit: Size,
+) -> Bool {
+  proved require are_same_candidates(candidates, rearranged), is_permutation(shuffled, rearranged)
+  claim result
+
+  proof same_ids_are_repeated(candidates, rearranged, shuffled)
+  a = rank(criteria, candidates, offset, limit) catch refused {
+    _ = rank(criteria, shuffled, offset, limit) catch again { return again == refused }
+    return false
+  }
+
+  b = rank(criteria, shuffled, offset, limit) catch _ { return false }
+  prove every i in 0..a.results.size { a.results[i] == b.results[i] } by {
+    one_place_shows_one_result(
+      criteria,
+      candidates,
+      rearranged,
+      shuffled,
+      offset + i,
+      a.results[i],
+      b.results[i],
+    )
+  }
+
+  prove every i in 0..a.decisions.size { a.decisions[i] == b.decisions[i] } by {
+    one_pair_has_one_reason(
+      criteria,
+      candidates,
+      rearranged,
+      shuffled,
+      a.decisions[i],
+      b.decisions[i],
+    )
+  }
+
+  a.results == b.results and a.decisions == b.decisions
 }
 
 // A shopper who reads the whole ranking sees every candidate, and sees nothing else.
@@ -150,6 +199,10 @@ pub fn attributes_go_the_way_they_say(
   proved require dear.attributes.get(name) == :number(high)
   claim if succeeds { result }
 
+  prove best_score([:lowest(name)], 0, cheap) == :number(low)
+  prove best_score([:lowest(name)], 0, dear) == :number(high)
+  prove best_score([:highest(name)], 0, cheap) == :number(low)
+  prove best_score([:highest(name)], 0, dear) == :number(high)
   explain([:lowest(name)], cheap, dear).winner == cheap.id
     and explain([:highest(name)], cheap, dear).winner == dear.id
 }
@@ -198,18 +251,4 @@ fn wins(criterion: Criterion, hits: [Hit], others: [Hit]) -> Bool {
   proof the_only_choice_is_the_best(criterion, rival, others)
   proof the_only_choice_is_the_best(criterion, candidate, hits)
   explain([criterion], candidate, rival).winner == 2
-}
-
-proof fn the_only_choice_is_the_best(criterion: Criterion, candidate: Candidate, hits: [Hit]) {
-  require candidate.hits.size == hits.size, every i, hit in hits { candidate.hits[i] == [hit] }
-  claim rules.best_points([criterion], 0, candidate) == criterion.exact_points(hits)
-
-  rules.all_survive_at_first([criterion], candidate)
-  prove criteria.found_words(candidate.hits) == candidate.hits
-  prove is_interpretation(candidate.hits, hits)
-  prove every choice in rules.survivors([criterion], 0, candidate) { choice == hits } by {
-    rules.survivor_earns_each_score([criterion], 0, candidate, choice)
-  }
-
-  rules.survivor_earns_each_score([criterion], 0, candidate, hits)
 }

@@ -3,7 +3,10 @@
 
 part proofs/rules
 
-import ./criteria { Candidate, Criterion, Hit, Value, found_words, is_interpretation }
+import ./criteria {
+  Candidate, Criterion, Hit, Value, are_same_hits, found_words, is_interpretation,
+  same_hits_find_the_same_words,
+}
 
 // Every way to choose one hit from each of these lists.
 spec fn all_choices(words: [List<Hit>]) -> [List<Hit>] {
@@ -120,4 +123,14 @@ internal spec fn is_lowest_repeated_id(candidates: [Candidate], id: Int) -> Bool
         if candidates[i].id == candidates[j].id { id <= candidates[j].id }
       }
     }
+}
+
+// Whether these are one candidate, with its hits and attributes given in any order.
+internal spec fn is_same_candidate(a: Candidate, b: Candidate) -> Bool {
+  opaque
+  a.id == b.id and a.attributes == b.attributes and are_same_hits(a.hits, b.hits)
+}
+
+internal spec fn are_same_candidates(a: [Candidate], b: [Candidate]) -> Bool {
+  a.size == b.size and every i in 0..a.size { a[i].id == b[i].id and is_same_candidate(a[i], b[i]) }
 }

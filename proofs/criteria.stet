@@ -9,3 +9,17 @@ internal proof fn points_add_up(criterion: Criterion, hits: [Hit], at: Int) {
       + criterion.hit_points(hits[at])
       + if at > 0 { criterion.pair_points(hits[at - 1], hits[at]) } else { 0 }
 }
+
+internal proof fn same_hits_find_the_same_words(a: [List<Hit>], b: [List<Hit>]) {
+  require are_same_hits(a, b)
+  decreases a.size
+  claim are_same_hits(found_words(a), found_words(b))
+
+  if a.size > 0 {
+    last = a.size - 1
+    same_hits_find_the_same_words(a[..last], b[..last])
+    prove (a[last].size > 0) == (b[last].size > 0)
+    prove found_words(a) == found_words(a[..last]) + if a[last].size > 0 { [a[last]] } else { [] }
+    prove found_words(b) == found_words(b[..last]) + if b[last].size > 0 { [b[last]] } else { [] }
+  }
+}

@@ -41,3 +41,24 @@ internal proof fn survivors_are_kept(
     rules.survivor_earns_each_score(criteria, index, candidate, choice)
   }
 }
+
+internal proof fn same_hits_have_one_pick(
+  a_pick: [Hit],
+  b_pick: [Hit],
+  criteria: [Criterion],
+  a: Candidate,
+  b: Candidate,
+) {
+  require is_picked(a_pick, criteria, a),
+    is_picked(b_pick, criteria, b),
+    are_same_hits(a.hits, b.hits)
+  claim a_pick == b_pick
+
+  prove every x: Interpretations {
+    every y: Interpretations {
+      if x.is_start_of(a.hits) and y.is_start_of(b.hits) { identical(x, y) }
+    }
+  } by {
+    interpretations.same_hits_have_one_start(x, y, a.hits, b.hits)
+  }
+}

@@ -114,9 +114,10 @@ proof fn some_choice_is_left(columns: [List<Node>]) {
 
 spec fn is_fresh_column(column: [Node], hits: [Hit]) -> Bool {
   is_sorted_column(column)
-    and (every node in column {
-      node.enters_hub and node.leaves_hub and node.links.size == 0 and hits.has(node.hit)
+    and (every j in 0..column.size {
+      every i in 0..j { column[i].hit < column[j].hit }
     })
+    and (every node in column { node == Node { hit: node.hit } and hits.has(node.hit) })
     and every hit in hits { column.any(node => node.hit == hit) }
 }
 
@@ -420,4 +421,36 @@ proof fn points_grow_by_one_word(
   }
 
   claim are_points_within(column, points_after, words + 1)
+}
+
+// The columns at the start depend on which hits there are, and not on their order.
+
+proof fn same_hits_make_one_column(a: [Node], b: [Node], a_hits: [Hit], b_hits: [Hit]) {
+  require is_fresh_column(a, a_hits), is_fresh_column(b, b_hits), have_same_members(a_hits, b_hits)
+  claim a == b
+
+  same_members_sorted(a.map(node => node.hit), b.map(node => node.hit), (x, y) => x < y)
+  prove a.size == b.size
+  prove every i in 0..a.size { a[i].hit == b[i].hit }
+  prove every i in 0..a.size { a[i] == b[i] }
+}
+
+internal proof fn same_hits_have_one_start(
+  a: Interpretations,
+  b: Interpretations,
+  a_hits: [List<Hit>],
+  b_hits: [List<Hit>],
+) {
+  require a.is_start_of(a_hits), b.is_start_of(b_hits), are_same_hits(a_hits, b_hits)
+  claim identical(a, b)
+
+  same_hits_find_the_same_words(a_hits, b_hits)
+  prove every word in 0..a.columns.size { a.columns[word] == b.columns[word] } by {
+    same_hits_make_one_column(
+      a.columns[word],
+      b.columns[word],
+      found_words(a_hits)[word],
+      found_words(b_hits)[word],
+    )
+  }
 }

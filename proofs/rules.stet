@@ -126,3 +126,81 @@ internal proof fn later_criteria_change_no_survivors(
     later_criteria_change_no_survivors(criteria, longer, count - 1, candidate)
   }
 }
+
+// The order of a candidate's hits changes neither its scores nor its place.
+
+proof fn same_hits_have_same_survivors(
+  criteria: [Criterion],
+  count: Int,
+  a: Candidate,
+  b: Candidate,
+) {
+  require 0 <= count <= criteria.size, are_same_hits(a.hits, b.hits)
+  decreases count
+  claim every choice: List<Hit> {
+    survivors(criteria, count, a).has(choice) == survivors(criteria, count, b).has(choice)
+  }
+
+  if count == 0 {
+    same_hits_find_the_same_words(a.hits, b.hits)
+    all_survive_at_first(criteria, a)
+    all_survive_at_first(criteria, b)
+  } else {
+    same_hits_have_same_survivors(criteria, count - 1, a, b)
+    same_survivors_have_same_points(criteria, count - 1, a, b)
+  }
+}
+
+proof fn same_survivors_have_same_points(
+  criteria: [Criterion],
+  index: Int,
+  a: Candidate,
+  b: Candidate,
+) {
+  require 0 <= index < criteria.size
+  require every choice: List<Hit> {
+    survivors(criteria, index, a).has(choice) == survivors(criteria, index, b).has(choice)
+  }
+
+  claim best_points(criteria, index, a) == best_points(criteria, index, b)
+
+  prove every choice in survivors(criteria, index, a) { choice.size <= a.hits.size } by {
+    survivor_earns_each_score(criteria, index, a, choice)
+  }
+
+  prove every choice in survivors(criteria, index, b) { choice.size <= b.hits.size } by {
+    survivor_earns_each_score(criteria, index, b, choice)
+  }
+}
+
+internal proof fn same_candidate_has_same_scores(
+  criteria: [Criterion],
+  a: Candidate,
+  b: Candidate,
+) {
+  require is_same_candidate(a, b)
+  claim a.id == b.id, ties(criteria, criteria.size, a, b)
+
+  same_hits_find_the_same_words(a.hits, b.hits)
+  prove every index in 0..criteria.size {
+    best_score(criteria, index, a) == best_score(criteria, index, b)
+  } by {
+    same_hits_have_same_survivors(criteria, index, a, b)
+    same_survivors_have_same_points(criteria, index, a, b)
+  }
+}
+
+internal proof fn same_candidates_have_same_places(
+  criteria: [Criterion],
+  a: [Candidate],
+  b: [Candidate],
+  at: Int,
+) {
+  require are_same_candidates(a, b), 0 <= at < a.size
+  claim place(criteria, a, a[at]) == place(criteria, b, b[at])
+
+  same_candidate_has_same_scores(criteria, a[at], b[at])
+  prove every i in 0..a.size { beats(criteria, a[i], a[at]) == beats(criteria, b[i], b[at]) } by {
+    same_candidate_has_same_scores(criteria, a[i], b[i])
+  }
+}
