@@ -3,7 +3,7 @@
 
 part proofs/proved
 
-import ./cascade { Candidate, Criterion, Decision, Hit, Page, Ranked, explain, rank }
+import ./cascade { Candidate, Criterion, Decision, Hit, Ranked, explain, rank }
 import ./criteria { is_interpretation }
 import ./decisions { explains, is_judgement, is_picked }
 import ./rules { are_same_candidates, beats, best_score, place, ties, wins_on }
@@ -21,47 +21,20 @@ pub fn page_is_part_of_the_whole(
 
   whole = rank(criteria, candidates, offset: 0, limit: candidates.size).results
   page = rank(criteria, shuffled, offset, limit).results
-  prove every i, ranked in page {
-    ranked.id == whole[offset + i].id and ranked.scores == whole[offset + i].scores
-  } by {
-    one_place_has_one_result(criteria, candidates, shuffled, offset + i, whole[offset + i], ranked)
+  prove are_same_candidates(candidates, candidates)
+  prove every i, ranked in page { ranked == whole[offset + i] } by {
+    one_place_shows_one_result(
+      criteria,
+      candidates,
+      candidates,
+      shuffled,
+      offset + i,
+      whole[offset + i],
+      ranked,
+    )
   }
 
-  proof_only(
-    page.size == (whole.size - offset).clamp(0, limit) and every i,
-    ranked in page {
-      ranked.id == whole[offset + i].id and ranked.scores == whole[offset + i].scores
-    },
-  )
-}
-
-proof fn one_place_has_one_result(
-  criteria: [Criterion],
-  candidates: [Candidate],
-  shuffled: [Candidate],
-  at: Int,
-  a: Ranked,
-  b: Ranked,
-) {
-  require is_permutation(shuffled, candidates), rules.have_unique_ids(candidates)
-  require any x in candidates {
-    is_judgement(a, criteria, x) and place(criteria, candidates, x) == at
-  }
-
-  require any y in shuffled {
-    is_judgement(b, criteria, y) and place(criteria, shuffled, y) == at
-  }
-
-  claim a.id == b.id, a.scores == b.scores
-
-  if candidates.first_where(
-    x => is_judgement(a, criteria, x) and place(criteria, candidates, x) == at
-  ) is some(x)
-      and shuffled.first_where(
-        y => is_judgement(b, criteria, y) and place(criteria, shuffled, y) == at
-      ) is some(y) {
-    rules.places_follow_the_order(criteria, candidates, x, y)
-  }
+  proof_only(page == whole[min(offset, whole.size)..min(offset + limit, whole.size)])
 }
 
 // Two calls give the same results, down to the hits that they show, and the same decisions, or else
