@@ -145,6 +145,8 @@ fn narrow_columns(edit columns: [List<Node>], criterion: Criterion) -> Int {
   var hub_points = narrow_column([], edit columns[0], criterion, 0)
   for word in 1..columns.size {
     invariant is_narrowing(old columns, columns, criterion, word, hub_points)
+
+    // This is why no sum of points overflows.
     invariant are_points_within(columns[word - 1], hub_points, word)
 
     spec before = columns
@@ -273,7 +275,6 @@ fn hub_entry(column: [Node]) -> Size {
 
   var at: Size = 0
   while not column[at].enters_hub {
-    invariant at < column.size, any i in at..column.size { column[i].enters_hub }
     decreases column.size - at
 
     at += 1

@@ -51,7 +51,6 @@ pub fn input_order_changes_nothing(
   proved require are_same_candidates(candidates, rearranged), is_permutation(shuffled, rearranged)
   claim result
 
-  proof same_ids_are_repeated(candidates, rearranged, shuffled)
   a = rank(criteria, candidates, offset, limit) catch refused {
     _ = rank(criteria, shuffled, offset, limit) catch again { return again == refused }
     return false
@@ -70,16 +69,7 @@ pub fn input_order_changes_nothing(
     )
   }
 
-  prove every i in 0..a.decisions.size { a.decisions[i] == b.decisions[i] } by {
-    one_pair_has_one_reason(
-      criteria,
-      candidates,
-      rearranged,
-      shuffled,
-      a.decisions[i],
-      b.decisions[i],
-    )
-  }
+  prove every i in 0..a.decisions.size { a.decisions[i] == b.decisions[i] }
 
   a.results == b.results and a.decisions == b.decisions
 }
@@ -172,10 +162,12 @@ pub fn attributes_go_the_way_they_say(
   proved require dear.attributes.get(name) == :number(high)
   claim if succeeds { result }
 
-  prove best_score([:lowest(name)], 0, cheap) == :number(low)
-  prove best_score([:lowest(name)], 0, dear) == :number(high)
-  prove best_score([:highest(name)], 0, cheap) == :number(low)
-  prove best_score([:highest(name)], 0, dear) == :number(high)
+  // In either direction, a product's score is its price.
+  prove best_score([:lowest(name)], 0, cheap) == :number(low),
+    best_score([:lowest(name)], 0, dear) == :number(high),
+    best_score([:highest(name)], 0, cheap) == :number(low),
+    best_score([:highest(name)], 0, dear) == :number(high)
+
   explain([:lowest(name)], cheap, dear).winner == cheap.id
     and explain([:highest(name)], cheap, dear).winner == dear.id
 }

@@ -129,13 +129,6 @@ proof fn trimming_keeps_places(
   }
 
   claim are_placed(indexes[from..to], ahead + from, criteria, candidates)
-
-  prove every i in from..to {
-    indexes.count(other => beats_at(criteria, candidates, other, indexes[i]))
-      == from + indexes[from..to].count(other => beats_at(criteria, candidates, other, indexes[i]))
-  } by {
-    count_splits(indexes, from, to, indexes[i], criteria, candidates)
-  }
 }
 
 proof fn count_splits(
@@ -169,6 +162,7 @@ proof fn earlier_buckets_beat_later_ones(
     }
   }
 
+  // An earlier bucket leads on the criteria so far, and the later ones can't undo that.
   prove every a in contenders {
     every b in contenders {
       if a.bucket < b.bucket {
@@ -177,6 +171,7 @@ proof fn earlier_buckets_beat_later_ones(
       }
     }
   } by {
+    // This is rule 1.
     rules.a_lead_is_never_overturned(criteria, count, candidates[a.index], candidates[b.index])
   }
 }
@@ -283,7 +278,6 @@ proof fn kept_groups_reach_the_page(
       and group_reaches(criteria, count, candidates, candidates[contenders[i].index], start, end)
   } by {
     at = max(start - ahead, min(i, end - ahead - 1))
-    prove contenders[at].bucket == contenders[i].bucket
     a_bucket_fills_its_places(contenders, at, ahead, criteria, count, candidates)
   }
 }
@@ -330,9 +324,6 @@ proof fn few_beat_an_early_bucket(
   require 0 <= j < at <= indexes.size
   require every k in at..indexes.size { not beats_at(criteria, candidates, indexes[k], indexes[j]) }
   claim indexes.count(other => beats_at(criteria, candidates, other, indexes[j])) < at
-
-  count_splits(indexes, 0, at, indexes[j], criteria, candidates)
-  prove not beats_at(criteria, candidates, indexes[..at][j], indexes[j])
 }
 
 spec fn place_at(criteria: [Criterion], candidates: [Candidate], index: Int) -> Int {
@@ -349,12 +340,6 @@ proof fn each_place_is_taken(
   require have_unique_ids(candidates), are_placed(indexes, ahead, criteria, candidates)
   require 0 <= at < indexes.size
   claim any index in indexes { place_at(criteria, candidates, index) == ahead + at }
-
-  prove every i in 0..indexes.size {
-    ahead <= place_at(criteria, candidates, indexes[i]) < ahead + indexes.size
-  } by {
-    few_beat_an_early_bucket(indexes, i, indexes.size, criteria, candidates)
-  }
 
   prove every j in 0..indexes.size {
     every i in 0..j {

@@ -19,7 +19,5 @@ internal proof fn same_hits_find_the_same_words(a: [List<Hit>], b: [List<Hit>]) 
     last = a.size - 1
     same_hits_find_the_same_words(a[..last], b[..last])
     prove (a[last].size > 0) == (b[last].size > 0)
-    prove found_words(a) == found_words(a[..last]) + if a[last].size > 0 { [a[last]] } else { [] }
-    prove found_words(b) == found_words(b[..last]) + if b[last].size > 0 { [b[last]] } else { [] }
   }
 }

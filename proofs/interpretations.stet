@@ -430,9 +430,6 @@ proof fn same_hits_make_one_column(a: [Node], b: [Node], a_hits: [Hit], b_hits: 
   claim a == b
 
   same_members_sorted(a.map(node => node.hit), b.map(node => node.hit), (x, y) => x < y)
-  prove a.size == b.size
-  prove every i in 0..a.size { a[i].hit == b[i].hit }
-  prove every i in 0..a.size { a[i] == b[i] }
 }
 
 internal proof fn same_hits_have_one_start(

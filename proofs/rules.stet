@@ -164,8 +164,9 @@ proof fn same_survivors_have_same_points(
 
   claim best_points(criteria, index, a) == best_points(criteria, index, b)
 
+  // Each survivor is short enough to be a List, so what's required above applies to it.
   prove every choice in survivors(criteria, index, a) { choice.size <= a.hits.size } by {
-    survivor_earns_each_score(criteria, index, a, choice)
+    survivor_earns_each_score(criteria, index, a, choice)  // It has at most a hit for each word.
   }
 
   prove every choice in survivors(criteria, index, b) { choice.size <= b.hits.size } by {
