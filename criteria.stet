@@ -97,6 +97,7 @@ internal fn Criterion.points(self, hits: [Hit]) -> Int {
   for at, hit in hits {
     invariant total == @exact_points(hits[..at])
 
+    proof points_add_up(self, hits, at)  // Each formula is a sum over hits or over pairs.
     total += @hit_points(hit)
     if at > 0 { total += @pair_points(hits[at - 1], hit) }
   }
