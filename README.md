@@ -49,7 +49,7 @@ demo/main.stet is a longer example, which finds the hits too. Build it with `ste
 | `rank(criteria, candidates, offset, limit)` | A `Page`. Each of its `results` has an id, a score for each criterion, and the hits that it was judged on, which are the ones to highlight. `decisions[i]` says why result `i` beats the next. `scored` says how many candidates each criterion had to look at. |
 | `explain(criteria, a, b)` | The `Decision` between any two candidates, such as the last on one page and the first on the next. |
 
-Both fail with `DuplicateId` if two candidates share an id. For the next page, add the limit to the offset, and pass the same candidates in any order.
+Both fail with `DuplicateId` if two candidates share an id, and it names the lowest id that's repeated. For the next page, add the limit to the offset, and pass the same candidates in any order.
 
 ## Criteria
 They can come in any order, and more than once. Candidates that tie on all of them go by lower id.
@@ -64,16 +64,29 @@ They can come in any order, and more than once. Candidates that tie on all of th
 
 A word may have many hits, and a candidate is judged on just one for each word. Each criterion keeps only the choices that are best for it, and the next picks among those. So with typos before closeness, a misspelled word can't earn closeness if the right spelling is also there.
 
+A candidate can have hits for up to 2^31 words, and `:field_importance` can list up to 2^31 fields, so that a score always fits in an Int.
+
 ## Speed
 A criterion is only worked out for the tied groups that reach the page, and a candidate's choices of hits are never listed one by one. With three words and the five criteria above, test/large.stet finds the first page of 10,000 candidates in about 5 ms, and of a million in under a second. One text with a million hits also takes under a second.
 
 ## What's proved
-rules.stet defines the right ranking, by listing every choice of hits. On any input for which a call returns:
-- A page has exactly the candidates at its places in the full ranking, with the same scores, whatever order the candidates are supplied in. The full ranking has each candidate once.
+formulas.stet restates the table of criteria without calling the code, and rules.stet defines the right ranking from it, by listing every choice of hits. For any input:
+- A call ends, and doesn't panic. It fails exactly when an id is repeated, and names the lowest such id.
+- A page is exactly its part of the full ranking, with the same scores and hits. The full ranking has each candidate once.
+- Each criterion's formula and direction are the ones in the table above.
 - Once a criterion decides a pair, no later one changes that decision.
 - All of a result's scores come from the hits that it shows, one for each word that was found, and no other choice of hits would do better on the criteria in their order.
 - Each decision names the first criterion on which the two differ, with their scores, or says rightly that only the id separates them.
+- The order of the candidates, of a word's hits and of the attributes changes no result, shown hit, decision or refusal. Nor does repeating a hit.
+- A candidate is scored on a criterion only if it's on the page, or ties with one that is on all the earlier criteria. That's proved of the calls that `rank` makes. `scored` adds up to the number of scorings that it took to find the page, after which each result is scored once more, to choose its hits.
 
-It's also proved that a call fails exactly when two ids are the same, and that `rank` always ends.
+In case the table itself is wrong, proved.stet also shows who wins some plain contests on one criterion. The cheaper product wins on the lowest price and the dearer on the highest, and one with no price loses on both. A product with every word beats one that lacks any. With one hit for each word, the right spelling of a word beats a typo, a hit in the first listed field beats one in any other, and a two-word phrase beats any other arrangement if the reach isn't 0.
 
-The proofs take each criterion's own formula and direction from the code, so the table of criteria is only tested, by examples and against a separate slow model. Also only tested are the skipping of groups that miss the page, that the order of the input doesn't change which hits are shown, the wording of a decision, and speed. Some indexes and the sums of points are checked at run time.
+The proofs assume that memory doesn't run out, and that Stet's own library does what it claims. They start from the hits that you supply, so they can't tell whether those are right.
+
+These are only tested:
+- The wording of each reason and of a refusal, by examples.
+- How `scored` is split among the criteria, against a separate slow model. The same model checks whole pages.
+- That it copes with a million candidates or hits, in test/large.stet. That prints its times, and sets no limit on them.
+
+The two limits of 2^31 are checked in your code, where it builds a `Candidate` or a `:field_importance`. Unless the compiler can prove them there, that's a check at run time, which panics if it fails. So a program that says `must not panic` or `must only panic explicitly` has to test the size of such a list first.
