@@ -32,9 +32,13 @@ spec fn is_connected(columns: [List<Node>]) -> Bool {
 
 // Paths. A path has the index of a node in each column.
 
+spec fn has_link(node: Node, from: Int) -> Bool {
+  any link in node.links { link == from }
+}
+
 spec fn can_step(previous: [Node], from: Int, node: Node) -> Bool {
   0 <= from < previous.size
-    and ((previous[from].enters_hub and node.leaves_hub) or node.links.has(Size(from)))
+    and ((previous[from].enters_hub and node.leaves_hub) or has_link(node, from))
 }
 
 spec fn fits(columns: [List<Node>], path: [Size]) -> Bool {
@@ -180,7 +184,7 @@ proof fn same_steps_have_same_choices(before: [List<Node>], after: [List<Node>])
 spec fn is_node_linked(previous: [Node], node: Node, criterion: Criterion) -> Bool {
   every from in 0..previous.size {
     if can_step(previous, from, node) and criterion.pair_points(previous[from].hit, node.hit) > 0 {
-      node.links.has(Size(from))
+      has_link(node, from)
     }
   }
 }
