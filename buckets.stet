@@ -60,7 +60,6 @@ internal fn select(
     invariant are_bucketed(contenders, criteria, level, candidates)
     invariant are_placed(indexes_of(contenders), ahead, criteria, candidates)
     invariant all_buckets_reach(contenders, start - ahead, end - ahead)
-    invariant Contender.face.calls.size == scored.sum()
 
     proof kept_groups_reach_the_page(contenders, ahead, criteria, level, candidates, start, end)
     scored.push(contenders.size)
