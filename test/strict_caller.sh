@@ -12,12 +12,24 @@ stet add "$package" shop/cascade > /dev/null
 
 cat > src/main.stet <<'STET'
 must not panic
+must terminate
 
-import shop/cascade { Candidate }
+import shop/cascade { Candidate, Criterion }
+
+// These use all that the package offers, on any input.
+fn page_text(criteria: [Criterion], candidates: [Candidate], offset: Size, limit: Size) -> Text {
+  page = cascade.rank(criteria, candidates, offset, limit) catch refused { return "{refused}" }
+  page.decisions.map(decision => "{decision}").join("\n")
+}
+
+fn pair_text(criteria: [Criterion], a: Candidate, b: Candidate) -> Text {
+  decision = cascade.explain(criteria, a, b) catch refused { return "{refused}" }
+  "{decision}"
+}
 
 fn main() -> u8 {
-  page = cascade.rank([:words], [Candidate { id: 1 }], offset: 0, limit: 20) catch _ { return 1 }
-  if page.results.size == 1 { 0 } else { 1 }
+  (a, b) = (Candidate { id: 1 }, Candidate { id: 2 })
+  if page_text([:words], [a, b], offset: 0, limit: 20) == pair_text([:words], a, b) { 0 } else { 1 }
 }
 STET
 
