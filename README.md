@@ -89,4 +89,4 @@ These are only tested:
 - How `scored` is split among the criteria, against a separate slow model. The same model checks whole pages.
 - That it copes with a million candidates or hits, in test/large.stet. That prints its times, and sets no limit on them.
 
-The two limits of 2^31 are checked in your code, where it builds a `Candidate` or a `:field_importance`. Unless the compiler can prove them there, that's a check at run time, which panics if it fails. So a program that says `must only panic explicitly` has to test the size of such a list first. A function of yours that calls the package can then prove `claim never panics`, but Stet doesn't yet accept such a call in a file that says `must not panic`.
+The two limits of 2^31 are checked in your code, where it builds a `Candidate` or a `:field_importance`. Unless the compiler can prove them there, that's a check at run time, which panics if it fails. So a program that says `must not panic` or `must only panic explicitly` has to test the size of such a list first. test/strict_caller.sh proves a program that adds the package under `must not panic` and `must terminate`.

@@ -171,7 +171,7 @@ fn split_buckets(
 
 // A new bucket's number is the index of its first member.
 fn renumber_buckets(edit contenders: [Contender], criterion: Criterion) {
-  proved require contenders.sorted((a, b) => is_ahead(a, b, criterion))
+  proved require contenders.sorted((a, b) => goes_before(a, b, criterion))
   claim is_renumbering(old contenders, contenders, criterion), are_in_bucket_order(contenders)
 
   var numbers = List<Size>(), first: Size = 0

@@ -30,6 +30,11 @@ spec fn closeness_of(first: Hit, second: Hit, reach: Int) -> Int {
   max(reach - words_between - wrong_order, 0)
 }
 
+// Whether the hits of two successive matched words earn anything together.
+internal spec fn Criterion.rewards_pair(self, first: Hit, second: Hit) -> Bool {
+  self is :closeness(reach) and closeness_of(first, second, reach) > 0
+}
+
 // The last listed field earns 1, the one before it 2, and so on. Other fields earn 0.
 spec fn importance_of(hit: Hit, fields: [u32]) -> Int {
   at = fields.find_where(field => field == hit.field) else return 0

@@ -126,7 +126,7 @@ fn Node.link_close_hits(edit self, previous: [Node], reach: u8) {
 fn count_before(column: [Node], field: u32, position: Int) -> Size {
   proved require is_sorted_column(column)
   claim result <= column.size
-  claim every i, node in column { (i < result) == is_before(node.hit, field, position) }
+  claim every i, node in column { (i < result) == lies_before(node.hit, field, position) }
 
   column.partition_point(node => is_before(node.hit, field, position))
 }

@@ -176,6 +176,10 @@ proof fn earlier_buckets_beat_later_ones(
   }
 }
 
+spec fn goes_before(a: Contender, b: Contender, criterion: Criterion) -> Bool {
+  if a.bucket == b.bucket { criterion.puts_first(a.score, b.score) } else { a.bucket < b.bucket }
+}
+
 spec fn is_renumbering(before: [Contender], after: [Contender], criterion: Criterion) -> Bool {
   after.size == before.size
     and (every i, contender in after {
@@ -183,7 +187,7 @@ spec fn is_renumbering(before: [Contender], after: [Contender], criterion: Crite
     })
     and every i in 0..after.size {
       every j in 0..after.size {
-        (after[i].bucket < after[j].bucket) == is_ahead(before[i], before[j], criterion)
+        (after[i].bucket < after[j].bucket) == goes_before(before[i], before[j], criterion)
       }
     }
 }

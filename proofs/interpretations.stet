@@ -5,10 +5,14 @@ part of interpretations
 
 // The shape of the columns.
 
+spec fn lies_before(hit: Hit, field: Int, position: Int) -> Bool {
+  if hit.field == field { hit.position < position } else { hit.field < field }
+}
+
 spec fn is_sorted_column(column: [Node]) -> Bool {
   every j in 0..column.size {
     every i in 0..j {
-      not is_before(column[j].hit, column[i].hit.field, column[i].hit.position)
+      not lies_before(column[j].hit, column[i].hit.field, column[i].hit.position)
     }
   }
 }
@@ -183,7 +187,7 @@ proof fn same_steps_have_same_choices(before: [List<Node>], after: [List<Node>])
 
 spec fn is_node_linked(previous: [Node], node: Node, criterion: Criterion) -> Bool {
   every from in 0..previous.size {
-    if can_step(previous, from, node) and criterion.pair_points(previous[from].hit, node.hit) > 0 {
+    if can_step(previous, from, node) and criterion.rewards_pair(previous[from].hit, node.hit) {
       has_link(node, from)
     }
   }
