@@ -49,6 +49,13 @@ test "ten words with a thousand hits each need only a few links for each hit" {
   expect kept.columns.all(column => column.all(node => node.links.size <= 1))
 }
 
+test "repeating closeness doesn't pile up links between two words that share their hits" {
+  hits = [at(0), at(1000)]
+  var kept = Interpretations.new([hits.list(), hits.list()])
+  for _ in 0..5 { expect kept.keep_best(:closeness(8)) == 0 }
+  expect kept.columns[1].map(node => node.links.size) == [0, 0]
+}
+
 test "each criterion keeps the best of what the earlier ones kept" (seed: u64) {
   var rng = random.new(seed)
   for _ in 0..10 {
