@@ -114,6 +114,11 @@ fn Node.link_close_hits(edit self, previous: [Node], reach: u8) {
   claim only_gained_links(old self, self, previous)
   claim is_node_linked(previous, self, :closeness(reach))
 
+  // Any other link would change no answer, and only cost time and memory.
+  claim every from in @links {
+    (old @links).has(from) or Criterion.closeness(reach).rewards_pair(previous[from].hit, @hit)
+  }
+
   if not @leaves_hub { return }
   start = count_before(previous, @hit.field, Int(@hit.position) - reach)
   end = count_before(previous, @hit.field, Int(@hit.position) + reach)

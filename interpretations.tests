@@ -56,6 +56,22 @@ test "repeating closeness doesn't pile up links between two words that share the
   expect kept.columns[1].map(node => node.links.size) == [0, 0]
 }
 
+test "no criteria leave two ways to take the same step" (seed: u64) {
+  var rng = random.new(seed)
+  candidate = samples.candidate(edit rng, id: 0, most_words: 4, most_hits: 6)
+  var kept = Interpretations.new(candidate.hits)
+  for criterion in samples.criteria(edit rng) {
+    _ = kept.keep_best(criterion)
+    for word in 1..kept.columns.size {
+      previous = kept.columns[word - 1]
+      for node in kept.columns[word] {
+        expect Set.of(node.links).size == node.links.size
+        expect not (node.leaves_hub and node.links.any(from => previous[from].enters_hub))
+      }
+    }
+  }
+}
+
 test "each criterion keeps the best of what the earlier ones kept" (seed: u64) {
   var rng = random.new(seed)
   for _ in 0..10 {
