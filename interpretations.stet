@@ -99,7 +99,7 @@ fn link_columns(edit columns: [List<Node>], reach: u8) {
   }
 }
 
-// Adds a link for each step through the hub whose two hits are within reach of each other.
+// Adds a link for each step through the hub whose two hits earn points for their closeness.
 fn link_close_hits(previous: [Node], edit column: [Node], reach: u8) {
   proved require is_sorted_column(previous)
   claim column.size == old column.size
@@ -123,7 +123,8 @@ fn Node.link_close_hits(edit self, previous: [Node], reach: u8) {
   start = count_before(previous, @hit.field, Int(@hit.position) - reach)
   end = count_before(previous, @hit.field, Int(@hit.position) + reach)
   for from in start..end {
-    if previous[from].enters_hub { @links.push(from) }
+    is_elsewhere = previous[from].hit.position != @hit.position
+    if previous[from].enters_hub and is_elsewhere { @links.push(from) }
   }
 }
 
