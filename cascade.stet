@@ -94,6 +94,16 @@ pub fn rank(criteria: [Criterion], candidates: [Candidate], offset: Size, limit:
       and buckets.Contender.face.calls.size == result.scored.sum()
   }
 
+  // Each criterion has its own count.
+  claim if succeeds { result.scored.size == criteria.size }
+  claim if succeeds {
+    every at: Size {
+      if at < result.scored.size {
+        buckets.Contender.face(level: at).calls.size == result.scored[at]
+      }
+    }
+  }
+
   // There's no other way to work out a criterion.
   claim never uses Interpretations.new except [judge, buckets.Contender.face]
   claim never uses Criterion.hit_points except [judge, buckets.Contender.face]

@@ -172,10 +172,11 @@ pub fn attributes_go_the_way_they_say(
     and explain([:highest(name)], cheap, dear).winner == dear.id
 }
 
-// A product that has every word of the query beats one that lacks any.
+// A product that has every word of the query beats one that lacks any, whether that word's list is
+// empty or missing.
 pub fn a_full_match_beats_a_partial_one(full: Candidate, partial: Candidate) -> Bool {
-  proved require partial.hits.size == full.hits.size
-  proved require full.hits.all(word => word.size > 0), partial.hits.any(word => word.size == 0)
+  proved require partial.hits.size <= full.hits.size, full.hits.all(word => word.size > 0)
+  proved require partial.hits.size < full.hits.size or partial.hits.any(word => word.size == 0)
   claim if succeeds { result }
 
   explain([:words], partial, full).winner == full.id
