@@ -78,7 +78,7 @@ formulas.stet restates the table of criteria without calling the code, and rules
 - All of a result's scores come from the hits that it shows, one for each word that was found, and no other choice of hits would do better on the criteria in their order.
 - Each decision names the first criterion on which the two differ, with their scores, or says rightly that only the id separates them.
 - The order of the candidates, of a word's hits and of the attributes changes no result, shown hit, decision or refusal. Nor does repeating a hit.
-- `rank` scores a candidate on a criterion only if it's on the page, or has tied with one of the page's results on every earlier criterion. For each criterion, `scored` is the number of scorings that it took to find the page. Each result is then scored once more, to choose its hits.
+- `rank` scores a candidate on a criterion only if it's on the page, or has tied with one of the page's results on every earlier criterion. `scored` has a count for each criterion, and they add up to the number of scorings that it took to find the page. Each result is then scored once more, to choose its hits.
 
 In case the table itself is wrong, proved.stet also shows who wins some plain contests on one criterion. The cheaper product wins on the lowest price and the dearer on the highest, and one with no price loses on both. A product with every word beats one that lacks any. With one hit for each word, the right spelling of a word beats a typo, a hit in the first listed field beats one in any other, and a two-word phrase beats any other arrangement if the reach isn't 0.
 
@@ -86,7 +86,7 @@ The proofs assume that memory doesn't run out, and that Stet's own library does 
 
 These are only tested:
 - The wording of each reason and of a refusal, by examples.
-- That finding the page scores no candidate twice on one criterion, against a separate slow model. The same model checks whole pages.
+- How `scored` is split among the criteria, and that finding the page scores nobody twice on one, against a separate slow model. The same model checks whole pages.
 - That it copes with a million candidates or hits, in test/large.stet. That prints its times, and sets no limit on them.
 
 The two limits of 2^31 are checked in your code, where it builds a `Candidate` or a `:field_importance`. Unless the compiler can prove them there, that's a check at run time, which panics if it fails. So a program that says `must not panic` or `must only panic explicitly` has to test the size of such a list first. test/strict_caller.sh proves a program that adds the package under `must not panic` and `must terminate`.

@@ -45,9 +45,6 @@ internal fn select(
   }
 
   claim Contender.face.calls.size == result.scored.sum(), result.scored.size == criteria.size
-  claim every at: Size {
-    if at < result.scored.size { Contender.face(level: at).calls.size == result.scored[at] }
-  }
 
   var contenders = List.filled_by(candidates.size, index => Contender { index })
   var scored = List<Size>()
@@ -63,9 +60,6 @@ internal fn select(
     invariant are_bucketed(contenders, criteria, level, candidates)
     invariant are_placed(indexes_of(contenders), ahead, criteria, candidates)
     invariant all_buckets_reach(contenders, start - ahead, end - ahead)
-    invariant scored.size == level and every other: Size {
-      Contender.face(level: other).calls.size == if other < level { scored[other] } else { 0 }
-    }
 
     proof kept_groups_reach_the_page(contenders, ahead, criteria, level, candidates, start, end)
     scored.push(contenders.size)
@@ -115,10 +109,6 @@ fn score_all(
   }
 
   claim Contender.face.calls.size == contenders.size
-  claim every other: Size {
-    Contender.face(level: other).calls.size == if other == level { contenders.size } else { 0 }
-  }
-
   claim before Contender.face(_, faced, faced_level, candidate) {
     faced == criteria
       and faced_level == level

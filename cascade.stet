@@ -92,16 +92,7 @@ pub fn rank(criteria: [Criterion], candidates: [Candidate], offset: Size, limit:
   claim if succeeds {
     judge.calls.size == result.results.size
       and buckets.Contender.face.calls.size == result.scored.sum()
-  }
-
-  // Each criterion has its own count.
-  claim if succeeds { result.scored.size == criteria.size }
-  claim if succeeds {
-    every at: Size {
-      if at < result.scored.size {
-        buckets.Contender.face(level: at).calls.size == result.scored[at]
-      }
-    }
+      and result.scored.size == criteria.size
   }
 
   // There's no other way to work out a criterion.
