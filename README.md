@@ -64,10 +64,14 @@ They can come in any order, and more than once. Candidates that tie on all of th
 
 A word may have many hits, and a candidate is judged on just one for each word. Each criterion keeps only the choices that are best for it, and the next picks among those. So with typos before closeness, a misspelled word can't earn closeness if the right spelling is also there.
 
+You'll usually want `:words` before `:typos`. A word that wasn't found has no typos, so with typos first, a product that matches nothing beats a full match with one typo. And include `:typos` if you highlight the hits, or a misspelling may be shown where the right word is there too.
+
 A candidate can have hits for up to 2^31 words, and `:field_importance` can list up to 2^31 fields, so that a score always fits in an Int.
 
 ## Speed
 A criterion is only worked out for the tied groups that reach the page, and a candidate's choices of hits are never listed one by one. With three words and the five criteria above, test/large.stet finds the first page of 10,000 candidates in about 5 ms, and of a million in under a second. One text with a million hits also takes under a second.
+
+Closeness looks at every pair of hits that are within its reach, so a long reach costs more where hits are dense. At a reach of 255, that text takes 2 seconds and 0.5 GB. If it's one word over and over, and the query is that word ten times, it takes 10 seconds and 4 GB.
 
 ## What's proved
 formulas.stet restates the table of criteria without calling the code, and rules.stet defines the right ranking from it, by listing every choice of hits. For any input:
@@ -80,7 +84,7 @@ formulas.stet restates the table of criteria without calling the code, and rules
 - The order of the candidates, of a word's hits and of the attributes changes no result, shown hit, decision or refusal. Nor does repeating a hit.
 - `rank` scores a candidate on a criterion only if it's on the page, or has tied with one of the page's results on every earlier criterion. `scored` has a count for each criterion, and they add up to the number of scorings that it took to find the page. Each result is then scored once more, to choose its hits.
 
-In case the table itself is wrong, proved.stet also shows who wins some plain contests on one criterion. The cheaper product wins on the lowest price and the dearer on the highest, and one with no price loses on both. A product with every word beats one that lacks any. With one hit for each word, the right spelling of a word beats a typo, a hit in the first listed field beats one in any other, and a two-word phrase beats any other arrangement if the reach isn't 0.
+In case the table itself is wrong, proved.stet also shows who wins some plain contests on one criterion. The cheaper product wins on the lowest price and the dearer on the highest, and one with no price loses on both. A product with every word beats one that lacks any. For a one-word query with one hit, the right spelling beats a typo, and the first listed field beats any other. For two words with one hit each, a phrase beats any other arrangement if the reach isn't 0.
 
 The proofs assume that memory doesn't run out, and that Stet's own library does what it claims. They start from the hits that you supply, so they can't tell whether those are right.
 
@@ -88,5 +92,6 @@ These are only tested:
 - The wording of each reason and of a refusal, by examples.
 - How `scored` is split among the criteria, and that finding the page scores nobody twice on one, against a separate slow model. The same model checks whole pages.
 - That it copes with a million candidates or hits, in test/large.stet. That prints its times, and sets no limit on them.
+- That a long reach doesn't multiply the memory of a search with many tied candidates, in test/memory.stet.
 
-The two limits of 2^31 are checked in your code, where it builds a `Candidate` or a `:field_importance`. Unless the compiler can prove them there, that's a check at run time, which panics if it fails. So a program that says `must not panic` or `must only panic explicitly` has to test the size of such a list first. test/strict_caller.sh proves a program that adds the package under `must not panic` and `must terminate`.
+The two limits of 2^31 are checked in your code, where it builds a `Candidate` or a `:field_importance`. Unless the compiler can prove them there, that's a check at run time, which panics if it fails. So a program that says `must not panic` or `must only panic explicitly` has to test the size of such a list first. test/strict_caller.sh checks that a program which says `must not panic` and `must terminate` can add the package and call it.
