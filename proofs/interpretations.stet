@@ -437,6 +437,7 @@ proof fn same_hits_make_one_column(a: [Node], b: [Node], a_hits: [Hit], b_hits: 
   require is_fresh_column(a, a_hits), is_fresh_column(b, b_hits), have_same_members(a_hits, b_hits)
   claim a == b
 
+  // There is only one way to sort a set of hits.
   same_members_sorted(a.map(node => node.hit), b.map(node => node.hit), (x, y) => x < y)
 }
 
