@@ -258,3 +258,49 @@ test "adding criteria at the end changes no score, and reorders only the ties" (
     )
   }
 }
+
+fn only_result(criteria: [Criterion], hits: [List<Hit>]) -> Ranked {
+  rank(criteria, [priced(1, 900, hits)], offset: 0, limit: 1).results[0]
+}
+
+test "a shop that sorts by price shows the right spelling, and gets no score for it" {
+  // This is "socks" in "sacks and socks".
+  expect only_result([:words, :lowest("price")], [[at(0, typos: 1), at(2)]])
+    == Ranked { id: 1, hits: [at(2)], scores: [:number(1), :number(900)] }
+}
+
+test "a shop that sorts by price shows the phrase" {
+  // This is "wool socks" in "wool hat and wool socks".
+  expect only_result([:words, :lowest("price")], [[at(0), at(3)], [at(4)]]).hits == [at(3), at(4)]
+}
+
+test "with no criteria, a repeated word is shown in both of its places" {
+  // This is "bora bora" in "bora bora".
+  expect only_result([], [[at(0), at(1)], [at(0), at(1)]])
+    == Ranked { id: 1, hits: [at(0), at(1)], scores: [] }
+}
+
+test "the right spelling is shown before a closer misspelling, unless that earned a score" {
+  // This is "wool socks" in "wool sacks and socks".
+  hits: List<List<Hit>> = [[at(0)], [at(1, typos: 1), at(3)]]
+  expect only_result([:words], hits).hits == [at(0), at(3)]
+  expect only_result([:closeness(8)], hits)
+    == Ranked { id: 1, hits: [at(0), at(1, typos: 1)], scores: [:number(8)] }
+}
+
+test "a misspelling is shown if its field earned the score" {
+  expect only_result(
+    [:field_importance([0, 1])],
+    [[at(0, typos: 1), Hit { field: 1, position: 0 }]],
+  ) == Ranked { id: 1, hits: [at(0, typos: 1)], scores: [:number(2)] }
+}
+
+test "the choice of hits to show doesn't separate two candidates, or count as scoring" {
+  criteria: List<Criterion> = [:words, :lowest("price")]
+  candidates = [priced(1, 900, [[at(0, typos: 1)]]), priced(2, 900, [[at(0)]])]
+  page = rank(criteria, candidates, offset: 0, limit: 2)
+  expect page.decisions.map(decision => "{decision}")
+    == ["1 beats 2 on lower id, after a tie on every criterion"]
+  expect page.scored == [2, 2]
+  expect explain(criteria, candidates[1], candidates[0]) == page.decisions[0]
+}
