@@ -8,7 +8,7 @@ must terminate
 
 import ./buckets
 import ./criteria
-import ./decisions { decide, explains, is_judgement, is_picked, judge }
+import ./decisions { decide, explains, is_best_to_show, is_judgement, is_picked, judge }
 import ./interpretations { Interpretations }
 import ./rules { group_reaches, have_unique_ids, is_lowest_repeated_id, place }
 
@@ -58,6 +58,7 @@ pub fn rank(criteria: [Criterion], candidates: [Candidate], offset: Size, limit:
     every i, ranked in result.results {
       any candidate in candidates {
         is_judgement(ranked, criteria, candidate)
+          and is_best_to_show(ranked.hits, criteria, candidate)
           and is_picked(ranked.hits, criteria, candidate)
           and place(criteria, candidates, candidate) == offset + i
       }

@@ -177,7 +177,7 @@ test "any page is that part of the model's full ranking" (seed: u64) {
   expect ids(page) == expected.map(candidate => candidate.id)
   expect page.decisions.size == max(expected.size - 1, 0)
   for i, result in page.results {
-    expect model.all_interpretations(expected[i]).has(result.hits)
+    expect model.choices_to_show(criteria, expected[i]).has(result.hits)
     expect result.scores == model.scores(criteria, expected[i], result.hits)
     expect result.scores == model.best_scores(criteria, expected[i])
     if i > 0 {
@@ -303,4 +303,14 @@ test "the choice of hits to show doesn't separate two candidates, or count as sc
     == ["1 beats 2 on lower id, after a tie on every criterion"]
   expect page.scored == [2, 2]
   expect explain(criteria, candidates[1], candidates[0]) == page.decisions[0]
+}
+
+test "the hits that are shown are the model's, under any few criteria" (seed: u64) {
+  var rng = random.new(seed)
+  for _ in 0..10 {
+    criteria = samples.criteria(edit rng).first_items(rng.below(3)).list()
+    candidate = samples.candidate(edit rng, id: 0, most_words: 4, most_hits: 4)
+    shown = rank(criteria, [candidate], offset: 0, limit: 1).results[0].hits
+    expect model.choices_to_show(criteria, candidate).has(shown)
+  }
 }

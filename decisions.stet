@@ -41,6 +41,22 @@ internal spec fn is_judgement(result: Ranked, criteria: [Criterion], candidate: 
     }
 }
 
+// Whether no other choice that earns the same scores has fewer typos, or as few and more closeness
+// at a reach of 8. A typo takes a point away, so more points are better on both.
+internal spec fn is_best_to_show(hits: [Hit], criteria: [Criterion], candidate: Candidate) -> Bool {
+  opaque
+  every other: List<Hit> {
+    if is_interpretation(candidate.hits, other) and earn_the_same(criteria, other, hits) {
+      (Criterion.typos.exact_points(other), Criterion.closeness(8).exact_points(other))
+        <= (Criterion.typos.exact_points(hits), Criterion.closeness(8).exact_points(hits))
+    }
+  }
+}
+
+spec fn earn_the_same(criteria: [Criterion], a: [Hit], b: [Hit]) -> Bool {
+  every criterion in criteria { criterion.exact_points(a) == criterion.exact_points(b) }
+}
+
 // Whether these are the hits that are shown, out of the choices that tie on every criterion.
 internal spec fn is_picked(hits: [Hit], criteria: [Criterion], candidate: Candidate) -> Bool {
   opaque
@@ -71,6 +87,7 @@ internal spec fn explains(
 // Scores a candidate on every criterion, by its best interpretation.
 internal fn judge(criteria: [Criterion], candidate: Candidate) -> Ranked {
   claim is_judgement(result, criteria, candidate), is_picked(result.hits, criteria, candidate)
+  claim is_best_to_show(result.hits, criteria, candidate)
 
   start = Interpretations.new(candidate.hits)
   prove are_survivors(start, criteria, 0, candidate)

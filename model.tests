@@ -16,12 +16,14 @@ pub fn all_interpretations(candidate: Candidate) -> List<List<Hit>> {
 pub fn score(criterion: Criterion, candidate: Candidate, hits: [Hit]) -> Value? {
   match criterion {
     :words => :number(hits.size)
-    :typos => :number(hits.sum(hit => Int(hit.typos)))
+    :typos => :number(typos(hits))
     :closeness(reach) => :number(closeness(hits, reach))
     :field_importance(fields) => :number(hits.sum(hit => importance(hit, fields)))
     :highest(name) | :lowest(name) => try candidate.attributes.get(name)
   }
 }
+
+fn typos(hits: [Hit]) -> Int { hits.sum(hit => Int(hit.typos)) }
 
 fn closeness(hits: [Hit], reach: Int) -> Int {
   var total = 0
@@ -78,6 +80,18 @@ pub fn best_scores(criteria: [Criterion], candidate: Candidate) -> List<Value?> 
   var all = all_interpretations(candidate).map(hits => scores(criteria, candidate, hits))
   all.sort_with((a, b) => is_ahead(criteria, a, b))
   all[0]
+}
+
+// The choices of hits that may be shown. Of those that earn the best scores, they have the fewest
+// typos, and of those, the most closeness at a reach of 8.
+pub fn choices_to_show(criteria: [Criterion], candidate: Candidate) -> List<List<Hit>> {
+  best = best_scores(criteria, candidate)
+  var left = all_interpretations(candidate)
+  left.retain(hits => scores(criteria, candidate, hits) == best)
+  fewest_typos = left.map(hits => typos(hits)).min()
+  left.retain(hits => typos(hits) == fewest_typos)
+  most_closeness = left.map(hits => closeness(hits, 8)).max()
+  left.filter(hits => closeness(hits, 8) == most_closeness)
 }
 
 pub fn decision(criteria: [Criterion], winner: Candidate, loser: Candidate) -> Decision {
