@@ -64,7 +64,11 @@ They can come in any order, and more than once. Candidates that tie on all of th
 
 A word may have many hits, and a candidate is judged on just one for each word. Each criterion keeps only the choices that are best for it, and the next picks among those. So with typos before closeness, a misspelled word can't earn closeness if the right spelling is also there.
 
-You'll usually want `:words` before `:typos`. A word that wasn't found has no typos, so with typos first, a product that matches nothing beats a full match with one typo. And include `:typos` if you highlight the hits, or a misspelling may be shown where the right word is there too.
+You'll usually want `:words` before `:typos`. A word that wasn't found has no typos, so with typos first, a product that matches nothing beats a full match with one typo.
+
+Where several choices tie on all of your criteria, a result shows one with the fewest typos, and among those, one with the most closeness at a reach of 8. So even with just `[:words, :lowest("price")]`, "socks" highlights the last word of "sacks and socks", and "wool socks" highlights the phrase in "wool hat and wool socks". This adds no score, and never separates two candidates. Your criteria come first, so a misspelling that earned a score is still the hit that's shown.
+
+One word of a text can stand for two words of the query. If you report the "red" of "red socks" for both words of "red bed", the second with a typo, then both count as matched. If you don't want that, report that place for only one of the words.
 
 A candidate can have hits for up to 2^31 words, and `:field_importance` can list up to 2^31 fields, so that a score always fits in an Int.
 
@@ -80,6 +84,7 @@ formulas.stet restates the table of criteria without calling the code, and rules
 - Each criterion's formula and direction are the ones in the table above.
 - Once a criterion decides a pair, no later one changes that decision.
 - All of a result's scores come from the hits that it shows, one for each word that was found, and no other choice of hits would do better on the criteria in their order.
+- No other choice that earns those scores has fewer typos than the hits that are shown, or as few and more closeness at a reach of 8.
 - Each decision names the first criterion on which the two differ, with their scores, or says rightly that only the id separates them.
 - The order of the candidates, of a word's hits and of the attributes changes no result, shown hit, decision or refusal. Nor does repeating a hit.
 - `rank` scores a candidate on a criterion only if it's on the page, or has tied with one of the page's results on every earlier criterion. `scored` has a count for each criterion, and they add up to the number of scorings that it took to find the page. Each result is then scored once more, to choose its hits.

@@ -8,7 +8,9 @@ must terminate
 
 import ./buckets
 import ./criteria
-import ./decisions { decide, explains, is_best_to_show, is_judgement, is_picked, judge }
+import ./decisions {
+  decide, explains, is_best_to_show, is_judgement, is_picked, judge, judge_unshown,
+}
 import ./interpretations { Interpretations }
 import ./rules { group_reaches, have_unique_ids, is_lowest_repeated_id, place }
 
@@ -153,6 +155,8 @@ pub fn explain(criteria: [Criterion], a: Candidate, b: Candidate) -> Decision fa
     explains(result, criteria, a, b) or explains(result, criteria, b, a)
   }
 
+  claim never uses judge  // It shows no hits, so it doesn't pay to choose them.
+
   if a.id == b.id { fail DuplicateId { id: a.id } }
-  decide(criteria, judge(criteria, a), judge(criteria, b))
+  decide(criteria, judge_unshown(criteria, a), judge_unshown(criteria, b))
 }

@@ -314,3 +314,8 @@ test "the hits that are shown are the model's, under any few criteria" (seed: u6
     expect model.choices_to_show(criteria, candidate).has(shown)
   }
 }
+
+test "closeness chooses the hits to show at a reach of just 8" {
+  expect only_result([], [[at(0), at(92)], [at(100)]]).hits == [at(92), at(100)]
+  expect only_result([], [[at(0), at(91)], [at(100)]]).hits == [at(0), at(100)]
+}

@@ -8,7 +8,8 @@ import ./rules { best_points, best_score, survivors, ties, wins_on }
 
 pub data Ranked {
   id: Int,
-  // The hits that it was judged on: one for each word that was found, in the query's order.
+  // The hits that it was judged on: one for each word that was found, in the query's order. Of the
+  // choices that earn its scores, they have the fewest typos, and then the most closeness.
   hits: List<Hit>,
   // Its score on each criterion, in the criteria's order. A missing attribute's score is none.
   scores: List<Value?>,
@@ -41,14 +42,12 @@ internal spec fn is_judgement(result: Ranked, criteria: [Criterion], candidate: 
     }
 }
 
-// Whether no other choice that earns the same scores has fewer typos, or as few and more closeness
-// at a reach of 8. A typo takes a point away, so more points are better on both.
+// Whether no other choice that earns the same scores is better to show.
 internal spec fn is_best_to_show(hits: [Hit], criteria: [Criterion], candidate: Candidate) -> Bool {
   opaque
   every other: List<Hit> {
     if is_interpretation(candidate.hits, other) and earn_the_same(criteria, other, hits) {
-      (Criterion.typos.exact_points(other), Criterion.closeness(8).exact_points(other))
-        <= (Criterion.typos.exact_points(hits), Criterion.closeness(8).exact_points(hits))
+      shows_as_well(hits, other)
     }
   }
 }
@@ -57,13 +56,20 @@ spec fn earn_the_same(criteria: [Criterion], a: [Hit], b: [Hit]) -> Bool {
   every criterion in criteria { criterion.exact_points(a) == criterion.exact_points(b) }
 }
 
+// Whether a has fewer typos than b, or as few and at least as much closeness at a reach of 8. A
+// typo takes a point away, so more points are better on both.
+spec fn shows_as_well(a: [Hit], b: [Hit]) -> Bool {
+  (Criterion.typos.exact_points(a), Criterion.closeness(8).exact_points(a))
+    >= (Criterion.typos.exact_points(b), Criterion.closeness(8).exact_points(b))
+}
+
 // Whether these are the hits that are shown, out of the choices that tie on every criterion.
 internal spec fn is_picked(hits: [Hit], criteria: [Criterion], candidate: Candidate) -> Bool {
   opaque
   any start: Interpretations {
     start.is_start_of(candidate.hits)
-      and best_choice(criteria, start) returns _
-      and best_choice(criteria, start) == hits
+      and choice_to_show(criteria, start) returns _
+      and choice_to_show(criteria, start) == hits
   }
 }
 
@@ -84,24 +90,66 @@ internal spec fn explains(
   }
 }
 
-// Scores a candidate on every criterion, by its best interpretation.
+// Scores a candidate on every criterion, and chooses the hits to show for it.
 internal fn judge(criteria: [Criterion], candidate: Candidate) -> Ranked {
   claim is_judgement(result, criteria, candidate), is_picked(result.hits, criteria, candidate)
   claim is_best_to_show(result.hits, criteria, candidate)
 
   start = Interpretations.new(candidate.hits)
-  prove are_survivors(start, criteria, 0, candidate)
-  hits = best_choice(criteria, start)
+  proof rules.all_survive_at_first(criteria, candidate)
+  judge_on(choice_to_show(criteria, start), criteria, candidate)
+}
+
+// Gives the same scores, and spends nothing on the choice among the hits that earn them.
+internal fn judge_unshown(criteria: [Criterion], candidate: Candidate) -> Ranked {
+  claim is_judgement(result, criteria, candidate)
+
+  start = Interpretations.new(candidate.hits)
+  proof rules.all_survive_at_first(criteria, candidate)
+  judge_on(best_choices(criteria, start).pick(), criteria, candidate)
+}
+
+fn judge_on(take hits: List<Hit>, criteria: [Criterion], candidate: Candidate) -> Ranked {
+  proved require survivors(criteria, criteria.size, candidate).has(hits)
+  claim is_judgement(result, criteria, candidate), result.hits == old hits
+
   proof rules.survivor_earns_each_score(criteria, criteria.size, candidate, hits)
   scores = criteria.map(criterion => criterion.score(candidate, criterion.points(hits)))
   Ranked { id: candidate.id, hits, scores }
 }
 
 // It's given only the interpretations, so the order of the candidate's hits can't sway it.
-fn best_choice(criteria: [Criterion], take kept: Interpretations) -> List<Hit> {
+fn choice_to_show(criteria: [Criterion], take start: Interpretations) -> List<Hit> {
+  claim every candidate: Candidate {
+    if are_survivors(old start, criteria, 0, candidate) {
+      survivors(criteria, criteria.size, candidate).has(result)
+        and is_best_to_show(result, criteria, candidate)
+    }
+  }
+
+  var kept = best_choices(criteria, start)
+  spec tied = kept
+
+  // The owner's criteria have had their say, so these two change no score.
+  _ = kept.keep_best(:typos)
+  _ = kept.keep_best(:closeness(8))
+  hits = kept.pick()
+  prove every candidate: Candidate {
+    if are_survivors(tied, criteria, criteria.size, candidate) {
+      is_best_to_show(hits, criteria, candidate)
+    }
+  } by {
+    best_survivor_is_best_to_show(hits, tied, criteria, candidate)
+  }
+
+  hits
+}
+
+// Returns the interpretations that are left once each criterion has kept its best.
+fn best_choices(criteria: [Criterion], take kept: Interpretations) -> Interpretations {
   claim every candidate: Candidate {
     if are_survivors(old kept, criteria, 0, candidate) {
-      survivors(criteria, criteria.size, candidate).has(result)
+      are_survivors(result, criteria, criteria.size, candidate)
     }
   }
 
@@ -123,7 +171,7 @@ fn best_choice(criteria: [Criterion], take kept: Interpretations) -> List<Hit> {
     }
   }
 
-  kept.pick()
+  kept
 }
 
 // Decides between two candidates that were judged on these criteria, given in either order.

@@ -42,6 +42,30 @@ internal proof fn survivors_are_kept(
   }
 }
 
+// The choices that earn a survivor's scores are just the other survivors.
+proof fn best_survivor_is_best_to_show(
+  hits: List<Hit>,
+  tied: Interpretations,
+  criteria: [Criterion],
+  candidate: Candidate,
+) {
+  require are_survivors(tied, criteria, criteria.size, candidate), tied.has(hits)
+  require every other: List<Hit> {
+    if tied.has(other) { shows_as_well(hits, other) }
+  }
+
+  claim is_best_to_show(hits, criteria, candidate)
+
+  rules.survivor_earns_each_score(criteria, criteria.size, candidate, hits)
+  prove every other: List<Hit> {
+    if is_interpretation(candidate.hits, other) and earn_the_same(criteria, other, hits) {
+      tied.has(other)
+    }
+  } by {
+    rules.survivor_earns_each_score(criteria, criteria.size, candidate, other)
+  }
+}
+
 internal proof fn same_hits_have_one_pick(
   a_pick: [Hit],
   b_pick: [Hit],
