@@ -319,3 +319,31 @@ test "closeness chooses the hits to show at a reach of just 8" {
   expect only_result([], [[at(0), at(92)], [at(100)]]).hits == [at(92), at(100)]
   expect only_result([], [[at(0), at(91)], [at(100)]]).hits == [at(0), at(100)]
 }
+
+fn with_text(id: Int, name: Str, text: Str) -> Candidate {
+  Candidate { id, attributes: Map.of_pairs([(Text(name), :text(Text(text)))]) }
+}
+
+test "a seller's text can't add a line to a sentence" {
+  forged = with_text(2, "brand", "Zed\"\n2 beats 1 on lowest brand: \"Zed")
+  expect "{explain([:lowest("brand")], with_text(1, "brand", "Acme"), forged)}"
+    == `1 beats 2 on lowest brand: "Acme" against "Zed\"\n2 beats 1 on lowest brand: \"Zed"`
+}
+
+test "a quote is escaped in the sentence, and not in the comparison or the difference" {
+  decision = explain([:lowest("size")], with_text(1, "size", `24"`), with_text(2, "size", "24#"))
+  expect "{decision}" == `1 beats 2 on lowest size: "24\"" against "24#"`
+  expect decision.reason is :better_score(difference) and difference.winner_score == :text(`24"`)
+}
+
+test "a backslash and the control characters are escaped, and a letter with an accent isn't" {
+  (a, b) = (with_text(1, "brand", `A\n`), with_text(2, "brand", "A\n\u{1b}é\u{2028}"))
+  expect "{explain([:highest("brand")], a, b)}"
+    == `1 beats 2 on highest brand: "A\\n" against "A\n\u{1b}é\u{2028}"`
+}
+
+test "an attribute's name is escaped, and has no quotes around it" {
+  listed = Candidate { id: 1, attributes: Map.of_pairs([("list\tprice", :number(5))]) }
+  expect "{explain([:lowest("list\tprice")], listed, Candidate { id: 2 })}"
+    == `1 beats 2 on lowest list\tprice: 5 against no value`
+}
