@@ -347,3 +347,30 @@ test "an attribute's name is escaped, and has no quotes around it" {
   expect "{explain([:lowest("list\tprice")], listed, Candidate { id: 2 })}"
     == `1 beats 2 on lowest list\tprice: 5 against no value`
 }
+
+fn expect_written_as_the_model_does(name: Str, low: Str, high: Str) {
+  (a, b) = (with_text(1, name, low), with_text(2, name, high))
+  (n, l, h) = (model.written(name), model.written(low), model.written(high))
+  expect "{explain([:lowest(name)], a, b)}" == "1 beats 2 on lowest {n}: \"{l}\" against \"{h}\""
+  expect "{explain([:highest(name)], a, b)}" == "2 beats 1 on highest {n}: \"{h}\" against \"{l}\""
+}
+
+test "any name and any two texts are written as the model writes them" (
+  name: Text,
+  a: Text,
+  b: Text,
+) {
+  if a < b { expect_written_as_the_model_does(name, a, b) }
+  if b < a { expect_written_as_the_model_does(name, b, a) }
+}
+
+test "every character is written as the model writes it" {
+  for start in 0..0x11_0000 by 0x100 {
+    var text = ""
+    for code in start..start + 0x100 {
+      if Char.of(u32(code)) is some(c) { text.push_char(c) }
+    }
+
+    expect_written_as_the_model_does(text, text, text + "!")
+  }
+}

@@ -2,6 +2,8 @@
 
 part formulas, proofs/criteria
 
+import ./escaping { is_one_line, is_written_between }
+
 // A place where one of the query's words was found.
 pub data Hit {
   field: u32,     // The caller's own number for the field, such as 0 for the title.
@@ -45,6 +47,10 @@ pub type Criterion =
 
 Criterion is Shown {
   fn text(self) -> Text {
+    claim is_one_line(result)
+    claim if self is :highest(name) { is_written_between(result, "highest ", name, "") }
+    claim if self is :lowest(name) { is_written_between(result, "lowest ", name, "") }
+
     match self {
       :words => "words matched"
       :typos => "typos"

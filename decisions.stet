@@ -3,6 +3,7 @@
 part proofs/decisions
 
 import ./criteria { Candidate, Criterion, Hit, Value, are_same_hits, is_interpretation }
+import ./escaping { is_one_line, is_written_between }
 import ./interpretations { Interpretations }
 import ./rules { best_points, best_score, survivors, ties, wins_on }
 
@@ -209,11 +210,17 @@ fn win(winner: Ranked, loser: Ranked, index: Size, criterion: Criterion) -> Deci
 }
 
 Decision is Shown {
-  fn text(self) -> Text { "{@winner} beats {@loser} on {@reason}" }
+  fn text(self) -> Text {
+    claim is_one_line(result)
+
+    "{@winner} beats {@loser} on {@reason}"
+  }
 }
 
 Reason is Shown {
   fn text(self) -> Text {
+    claim is_one_line(result)
+
     :better_score(difference) = self else return "lower id, after a tie on every criterion"
     winner = score_text(difference.winner_score)
     loser = score_text(difference.loser_score)
@@ -222,6 +229,9 @@ Reason is Shown {
 }
 
 fn score_text(score: Value?) -> Text {
+  claim is_one_line(result)
+  claim if score is some(:text(text)) { is_written_between(result, `"`, text, `"`) }
+
   match score {
     some(:number(number)) => "{number}"
     some(:text(text)) => "\"{text}\""

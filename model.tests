@@ -115,3 +115,19 @@ pub fn full_ranking(criteria: [Criterion], candidates: [Candidate]) -> List<Cand
 
   scored.map(pair => pair.0)
 }
+
+// How a sentence writes a text or a name.
+pub fn written(text: Str) -> Text { text.char_list().map(c => written_char(c)).join("") }
+
+fn written_char(c: Char) -> Text {
+  code = Int(c)
+  for (special, letter) in [(0x22, `"`), (0x5c, `\`), (0x0a, "n"), (0x0d, "r"), (0x09, "t")] {
+    if code == special { return "\\{letter}" }
+  }
+
+  if code < 0x20 or 0x7f <= code < 0xa0 or code == 0x2028 or code == 0x2029 {
+    return "\\u\{{code.to_radix(16)}}"
+  }
+
+  "{c}"
+}

@@ -1,0 +1,58 @@
+// How a text that came from outside is written in a sentence, so that it can't pass for more of the
+// sentence, or for another line of a log.
+
+// Whether a text has no line break of any kind, and no other control character.
+internal spec fn is_one_line(text: [u8]) -> Bool {
+  opaque
+  is_utf8(text) and every code in utf8_chars(text) {
+    code >= 0x20 and not (0x7f <= code <= 0x9f) and code != 0x2028 and code != 0x2029
+  }
+}
+
+// The text that a reader gets by undoing the escapes. It's none if there's a broken escape, or a
+// bare quote, which would seem to end the text. If texts read back, no two are written alike.
+internal spec fn read_back(written: [u8]) -> [u8]? {
+  decreases written.size
+
+  if written.size == 0 { return [] }
+  (bytes, size) = try read_first(written)
+  bytes + try read_back(written[size..])
+}
+
+// What the first byte or escape stands for, and how long it is.
+spec fn read_first(written: [u8]) -> ([u8], Int)? {
+  claim if result is some((_, size)) { 0 < size <= written.size }
+
+  first = try written.first()
+  if first == '"' { return none }
+  if first != '\\' { return ([first], 1) }
+  second = try written.get(1)
+  match second {
+    '"' | '\\' => ([second], 2)
+    'n' => (['\n'], 2)
+    'r' => (['\r'], 2)
+    't' => (['\t'], 2)
+    'u' => {
+      end = try written.find_where(byte => byte == '}')
+      if end < 4 or written[2] != '{' { return none }
+      code = value_of_digits(written[3..end], 16)
+      if code > 0x10_ffff { return none }
+      (utf8_of(code), end + 1)
+    }
+    else => none
+  }
+}
+
+// Whether this is the opening, then something that reads back as the text, and then the closing.
+internal spec fn is_written_between(
+  written: [u8],
+  opening: [u8],
+  text: [u8],
+  closing: [u8],
+) -> Bool {
+  end = written.size - closing.size
+  opening.size <= end
+    and written[..opening.size] == opening
+    and read_back(written[opening.size..end]) == some(text)
+    and written[end..] == closing
+}
