@@ -13,6 +13,7 @@ None.
 7. Every call ends, and none panics.
 8. A result's shown hits earn all of its scores, and no other choice that does so has fewer typos, or as few typos and more closeness at a reach of 8.
 9. Those two preferences only choose hits. They change no order, score, `Difference` or count in `scored`, and only a page's own results pay for them.
+10. A decision's sentence is always one line, and two different texts are never written alike.
 
 ## Other rules
 - One word of a text may stand for two words of the query, if the caller reports it for both. Both count as matched, and the pair earns no closeness.
@@ -23,5 +24,5 @@ None.
 - A page with a limit of 0, or an offset past the last candidate, is empty and isn't an error.
 - A repeated id is refused whichever page is asked for, even an empty one.
 - A field that's listed twice in `:field_importance` earns the points of its first place.
-- A reason's sentence puts a text in quotes just as it is, even if it holds a quote or a line break. Code that needs the values should read the `Difference`.
+- A criterion that's printed by itself escapes its attribute's name, just as it does in a sentence.
 - If several choices of hits tie on every criterion, and then on typos and on closeness at a reach of 8, the same one is always shown.

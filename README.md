@@ -72,6 +72,17 @@ One word of a text can stand for two words of the query. If you report the "red"
 
 A candidate can have hits for up to 2^31 words, and `:field_importance` can list up to 2^31 fields, so that a score always fits in an Int.
 
+## Sentences
+A `Decision` prints as one line, whatever a seller put in a text, so it can go in a log:
+
+```text
+1 beats 2 on lowest size: "24\"" against "24#"
+```
+
+A text is in quotes. Its quotes, backslashes, line feeds, carriage returns and tabs are written as `\"`, `\\`, `\n`, `\r` and `\t`. Each other character from U+0000 to U+001F and from U+007F to U+009F, and also U+2028 and U+2029, is written by its number in lowercase hex, such as `\u{1b}`. Every other character stays as it is. An attribute's name is written the same way, with no quotes around it.
+
+That's only the wording. Texts are compared by their own bytes, and scores and a `Difference` hold the true values.
+
 ## Speed
 A criterion is only worked out for the tied groups that reach the page, and a candidate's choices of hits are never listed one by one. With three words and the five criteria above, test/large.stet finds the first page of 10,000 candidates in about 5 ms, and of a million in under a second. One text with a million hits also takes under a second.
 
@@ -88,13 +99,14 @@ formulas.stet restates the table of criteria without calling the code, and rules
 - Each decision names the first criterion on which the two differ, with their scores, or says rightly that only the id separates them.
 - The order of the candidates, of a word's hits and of the attributes changes no result, shown hit, decision or refusal. Nor does repeating a hit.
 - `rank` scores a candidate on a criterion only if it's on the page, or has tied with one of the page's results on every earlier criterion. `scored` has a count for each criterion, and they add up to the number of scorings that it took to find the page. Each result is then scored once more, to choose its hits.
+- A decision's sentence has no line break or other control character. Undoing the escapes in a text or a name gives it back, so two different ones are never written alike.
 
 In case the table itself is wrong, proved.stet also shows who wins some plain contests on one criterion. The cheaper product wins on the lowest price and the dearer on the highest, and one with no price loses on both. A product with every word beats one that lacks any. For a one-word query with one hit, the right spelling beats a typo, and the first listed field beats any other. For two words with one hit each, a phrase beats any other arrangement if the reach isn't 0.
 
 The proofs assume that memory doesn't run out, and that Stet's own library does what it claims. They start from the hits that you supply, so they can't tell whether those are right.
 
 These are only tested:
-- The wording of each reason and of a refusal, by examples.
+- The rest of the wording of each reason and of a refusal, by examples, and which escape each character gets, against a model.
 - How `scored` is split among the criteria, and that finding the page scores nobody twice on one, against a separate slow model. The same model checks whole pages.
 - That it copes with a million candidates or hits, in test/large.stet. That prints its times, and sets no limit on them.
 - That a long reach doesn't multiply the memory of a search with many tied candidates, in test/memory.stet.

@@ -2,7 +2,7 @@
 
 part formulas, proofs/criteria
 
-import ./escaping { is_one_line, is_written_between }
+import ./escaping { escaped, is_one_line, is_written_between }
 
 // A place where one of the query's words was found.
 pub data Hit {
@@ -56,8 +56,8 @@ Criterion is Shown {
       :typos => "typos"
       :closeness(_) => "word closeness"
       :field_importance(_) => "field importance"
-      :highest(name) => "highest {name}"
-      :lowest(name) => "lowest {name}"
+      :highest(name) => "highest {escaped(name)}"
+      :lowest(name) => "lowest {escaped(name)}"
     }
   }
 }

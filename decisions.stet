@@ -3,7 +3,7 @@
 part proofs/decisions
 
 import ./criteria { Candidate, Criterion, Hit, Value, are_same_hits, is_interpretation }
-import ./escaping { is_one_line, is_written_between }
+import ./escaping { escaped, is_one_line, is_written_between }
 import ./interpretations { Interpretations }
 import ./rules { best_points, best_score, survivors, ties, wins_on }
 
@@ -213,7 +213,11 @@ Decision is Shown {
   fn text(self) -> Text {
     claim is_one_line(result)
 
-    "{@winner} beats {@loser} on {@reason}"
+    proof escaping.printable_ascii_is_one_line(signed_decimal(@winner))
+    proof escaping.printable_ascii_is_one_line(signed_decimal(@loser))
+    reason = "{@reason}"
+    proof escaping.parts_make_one_line("{@winner}", " beats ", "{@loser}", " on ", reason)
+    "{@winner} beats {@loser} on {reason}"
   }
 }
 
@@ -224,7 +228,9 @@ Reason is Shown {
     :better_score(difference) = self else return "lower id, after a tie on every criterion"
     winner = score_text(difference.winner_score)
     loser = score_text(difference.loser_score)
-    "{difference.criterion}: {winner} against {loser}"
+    criterion = "{difference.criterion}"
+    proof escaping.parts_make_one_line(criterion, ": ", winner, " against ", loser)
+    "{criterion}: {winner} against {loser}"
   }
 }
 
@@ -233,8 +239,11 @@ fn score_text(score: Value?) -> Text {
   claim if score is some(:text(text)) { is_written_between(result, `"`, text, `"`) }
 
   match score {
-    some(:number(number)) => "{number}"
-    some(:text(text)) => "\"{text}\""
+    some(:number(number)) => {
+      proof escaping.printable_ascii_is_one_line(signed_decimal(number))
+      "{number}"
+    }
+    some(:text(text)) => "\"{escaped(text)}\""
     none => "no value"
   }
 }

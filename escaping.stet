@@ -1,6 +1,42 @@
 // How a text that came from outside is written in a sentence, so that it can't pass for more of the
 // sentence, or for another line of a log.
 
+part proofs/escaping
+
+internal fn escaped(text: Str) -> Text {
+  claim is_one_line(result), read_back(result) == some(text.bytes)
+
+  var written = ""
+  for c in text.chars {
+    invariant is_one_line(written)
+    invariant read_back(written) is some(done) and done + _rest.bytes == text.bytes
+
+    piece = escaped_char(c)
+    proof lines_join(written, piece)
+    proof readings_join(written, piece)
+    written.add(piece)
+  }
+
+  written
+}
+
+fn escaped_char(c: Char) -> Text {
+  claim is_one_line(result), read_back(result) == some(utf8_of(Int(c)))
+
+  match c {
+    '"' => `\"`
+    '\\' => `\\`
+    '\n' => `\n`
+    '\r' => `\r`
+    '\t' => `\t`
+    '\u{0}'..='\u{1f}' | '\u{7f}'..='\u{9f}' | '\u{2028}' | '\u{2029}' => "\\u\{{Int(c).hex(1)}}"
+    else => {
+      proof plain_bytes_read_back(utf8_of(Int(c)))
+      "{c}"
+    }
+  }
+}
+
 // Whether a text has no line break of any kind, and no other control character.
 internal spec fn is_one_line(text: [u8]) -> Bool {
   opaque

@@ -3,7 +3,7 @@
 
 part proofs/proved
 
-import ./cascade { Candidate, Criterion, Decision, Hit, Ranked, explain, rank }
+import ./cascade { Candidate, Criterion, Decision, Difference, Hit, Ranked, explain, rank }
 import ./criteria { is_interpretation }
 import ./decisions { explains, is_judgement, is_picked }
 import ./rules { are_same_candidates, beats, best_score, place, ties, wins_on }
@@ -134,6 +134,27 @@ pub proof fn no_other_choice_is_better(
   claim criteria[index].exact_points(other) <= criteria[index].exact_points(ranked.hits)
 
   rules.survivor_earns_each_score(criteria, index, candidate, other)
+}
+
+// Two decisions that differ only in the winner's text, or only in the loser's, don't read alike.
+pub fn different_texts_make_different_sentences(
+  winner: Int,
+  loser: Int,
+  difference: Difference,
+  a: Text,
+  b: Text,
+) -> Bool {
+  proved require a != b
+  claim result
+
+  sentence(winner, loser, Difference { ..difference, winner_score: :text(a) })
+      != sentence(winner, loser, Difference { ..difference, winner_score: :text(b) })
+    and sentence(winner, loser, Difference { ..difference, loser_score: :text(a) })
+      != sentence(winner, loser, Difference { ..difference, loser_score: :text(b) })
+}
+
+fn sentence(winner: Int, loser: Int, difference: Difference) -> Text {
+  "{Decision { winner, loser, reason: :better_score(difference) }}"
 }
 
 // A product that lacks an attribute never wins on it, and always loses to one that has it.

@@ -1,0 +1,53 @@
+// Why a text that's built from pieces is one line, and reads back, if each piece does.
+
+part of escaping
+
+proof fn lines_join(a: [u8], b: [u8]) {
+  require is_one_line(a), is_one_line(b)
+  claim is_one_line(a + b)
+
+  utf8_chars_join(a, b)
+}
+
+// A decision and a reason each have five parts.
+internal proof fn parts_make_one_line(a: [u8], b: [u8], c: [u8], d: [u8], e: [u8]) {
+  require is_one_line(a), is_one_line(b), is_one_line(c), is_one_line(d), is_one_line(e)
+  claim is_one_line(a + b + c + d + e)
+
+  lines_join(a, b)
+  lines_join(a + b, c)
+  lines_join(a + b + c, d)
+  lines_join(a + b + c + d, e)
+}
+
+internal proof fn printable_ascii_is_one_line(text: [u8]) {
+  require every byte in text { ' ' <= byte <= '~' }
+  decreases text.size
+  claim is_one_line(text)
+
+  if text.size > 0 { printable_ascii_is_one_line(text[1..]) }
+}
+
+proof fn readings_join(a: [u8], b: [u8]) {
+  decreases a.size
+  claim if read_back(a) is some(x) and read_back(b) is some(y) { read_back(a + b) == some(x + y) }
+
+  if read_first(a) is some((_, size)) {
+    first_ignores_what_follows(a, b)
+    prove (a + b)[size..] == a[size..] + b
+    readings_join(a[size..], b)
+  }
+}
+
+proof fn first_ignores_what_follows(a: [u8], b: [u8]) {
+  require read_first(a) is not none
+  claim read_first(a + b) == read_first(a)
+}
+
+proof fn plain_bytes_read_back(bytes: [u8]) {
+  require every byte in bytes { byte != '"' and byte != '\\' }
+  decreases bytes.size
+  claim read_back(bytes) == some(bytes)
+
+  if bytes.size > 0 { plain_bytes_read_back(bytes[1..]) }
+}
