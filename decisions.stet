@@ -155,6 +155,7 @@ fn best_choices(criteria: [Criterion], take kept: Interpretations) -> Interpreta
   }
 
   for index, criterion in criteria {
+    // What's kept is just what the rules leave after the criteria so far.
     invariant every candidate: Candidate {
       if are_survivors(old kept, criteria, 0, candidate) {
         are_survivors(kept, criteria, index, candidate)
@@ -214,7 +215,7 @@ Decision is Shown {
     claim is_one_line(result)
 
     proof escaping.printable_ascii_is_one_line(signed_decimal(@winner))
-    proof escaping.printable_ascii_is_one_line(signed_decimal(@loser))
+    proof escaping.printable_ascii_is_one_line(signed_decimal(@loser))  // Both ids are numbers.
     reason = "{@reason}"
     proof escaping.parts_make_one_line("{@winner}", " beats ", "{@loser}", " on ", reason)
     "{@winner} beats {@loser} on {reason}"

@@ -8,11 +8,9 @@ internal fn escaped(text: Str) -> Text {
 
   var written = ""
   for c in text.chars {
-    invariant is_one_line(written)
     invariant read_back(written) is some(done) and done + _rest.bytes == text.bytes
 
     piece = escaped_char(c)
-    proof lines_join(written, piece)
     proof readings_join(written, piece)
     written.add(piece)
   }

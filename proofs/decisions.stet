@@ -57,13 +57,6 @@ proof fn best_survivor_is_best_to_show(
   claim is_best_to_show(hits, criteria, candidate)
 
   rules.survivor_earns_each_score(criteria, criteria.size, candidate, hits)
-  prove every other: List<Hit> {
-    if is_interpretation(candidate.hits, other) and earn_the_same(criteria, other, hits) {
-      tied.has(other)
-    }
-  } by {
-    rules.survivor_earns_each_score(criteria, criteria.size, candidate, other)
-  }
 }
 
 internal proof fn same_hits_have_one_pick(

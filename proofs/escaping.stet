@@ -2,22 +2,10 @@
 
 part of escaping
 
-proof fn lines_join(a: [u8], b: [u8]) {
-  require is_one_line(a), is_one_line(b)
-  claim is_one_line(a + b)
-
-  utf8_chars_join(a, b)
-}
-
 // A decision and a reason each have five parts.
 internal proof fn parts_make_one_line(a: [u8], b: [u8], c: [u8], d: [u8], e: [u8]) {
   require is_one_line(a), is_one_line(b), is_one_line(c), is_one_line(d), is_one_line(e)
   claim is_one_line(a + b + c + d + e)
-
-  lines_join(a, b)
-  lines_join(a + b, c)
-  lines_join(a + b + c, d)
-  lines_join(a + b + c + d, e)
 }
 
 internal proof fn printable_ascii_is_one_line(text: [u8]) {
@@ -34,7 +22,6 @@ proof fn readings_join(a: [u8], b: [u8]) {
 
   if read_first(a) is some((_, size)) {
     first_ignores_what_follows(a, b)
-    prove (a + b)[size..] == a[size..] + b
     readings_join(a[size..], b)
   }
 }
