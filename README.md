@@ -86,6 +86,8 @@ That's only the wording. Texts are compared by their own bytes, and scores and a
 ## Speed
 A criterion is only worked out for the tied groups that reach the page, and a candidate's choices of hits are never listed one by one. With three words and the five criteria above, test/large.stet finds the first page of 10,000 candidates in about 5 ms, and of a million in under a second. One text with a million hits also takes under a second.
 
+Only the page's own results pay for choosing which hits to show, and `explain` doesn't. For that text it adds up to 0.4 seconds.
+
 Closeness looks at every pair of hits that are within its reach, so a long reach costs more where hits are dense. At a reach of 255, that text takes 2 seconds and 0.5 GB. If it's one word over and over, and the query is that word ten times, it takes 10 seconds and 4 GB.
 
 ## What's proved
@@ -99,7 +101,7 @@ formulas.stet restates the table of criteria without calling the code, and rules
 - Each decision names the first criterion on which the two differ, with their scores, or says rightly that only the id separates them.
 - The order of the candidates, of a word's hits and of the attributes changes no result, shown hit, decision or refusal. Nor does repeating a hit.
 - `rank` scores a candidate on a criterion only if it's on the page, or has tied with one of the page's results on every earlier criterion. `scored` has a count for each criterion, and they add up to the number of scorings that it took to find the page. Each result is then scored once more, to choose its hits.
-- A decision's sentence has no line break or other control character. Undoing the escapes in a text or a name gives it back, so two different ones are never written alike.
+- A decision's sentence has no line break or other control character. Two different texts are never written alike: changing either text, or the attribute's name, changes the sentence.
 
 In case the table itself is wrong, proved.stet also shows who wins some plain contests on one criterion. The cheaper product wins on the lowest price and the dearer on the highest, and one with no price loses on both. A product with every word beats one that lacks any. For a one-word query with one hit, the right spelling beats a typo, and the first listed field beats any other. For two words with one hit each, a phrase beats any other arrangement if the reach isn't 0.
 

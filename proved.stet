@@ -136,7 +136,8 @@ pub proof fn no_other_choice_is_better(
   rules.survivor_earns_each_score(criteria, index, candidate, other)
 }
 
-// Two decisions that differ only in the winner's text, or only in the loser's, don't read alike.
+// Two decisions don't read alike if they differ only in the winner's text, the loser's text or the
+// attribute's name.
 pub fn different_texts_make_different_sentences(
   winner: Int,
   loser: Int,
@@ -151,6 +152,10 @@ pub fn different_texts_make_different_sentences(
       != sentence(winner, loser, Difference { ..difference, winner_score: :text(b) })
     and sentence(winner, loser, Difference { ..difference, loser_score: :text(a) })
       != sentence(winner, loser, Difference { ..difference, loser_score: :text(b) })
+    and sentence(winner, loser, Difference { ..difference, criterion: :highest(a) })
+      != sentence(winner, loser, Difference { ..difference, criterion: :highest(b) })
+    and sentence(winner, loser, Difference { ..difference, criterion: :lowest(a) })
+      != sentence(winner, loser, Difference { ..difference, criterion: :lowest(b) })
 }
 
 fn sentence(winner: Int, loser: Int, difference: Difference) -> Text {
