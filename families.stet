@@ -1,0 +1,24 @@
+// Sorts candidates into families, by their values for one attribute. This scores nobody.
+
+import ./criteria { Candidate, Value }
+
+// Returns the number of each candidate's family, which is the index of its first member.
+internal fn number_families(candidates: [Candidate], attribute: Str) -> List<Size> {
+  var firsts = Map<Value, Size>(), families = List<Size>()
+  for index, candidate in candidates {
+    if candidate.attributes.get(attribute) is some(value) {
+      families.push(firsts.get_or_insert(value, index))
+    } else {
+      families.push(index)
+    }
+  }
+
+  families
+}
+
+// Given the families of some candidates, returns how many of them are in each family.
+internal fn count_members(families: [Size], family_count: Size) -> List<Size> {
+  var sizes = List.filled(family_count, Size(0))
+  for family in families { sizes[family] += 1 }
+  sizes
+}
