@@ -2,10 +2,11 @@
 // buckets into finer ones. A bucket that lies wholly before or after the page is dropped, so the
 // later criteria never look at its members.
 
-part proofs/buckets
+part capping, proofs/buckets
 
 import ./criteria { Candidate, Criterion, Hit, Value, is_interpretation }
 import ./decisions { are_survivors }
+import ./families { count_members }
 import ./interpretations { Interpretations }
 import ./rules { beats, best_score, group_reaches, have_unique_ids, leads, place, survivors, ties }
 

@@ -11,6 +11,7 @@ import ./criteria
 import ./decisions {
   decide, explains, is_best_to_show, is_judgement, is_picked, judge, judge_unshown,
 }
+import ./families { count_members, number_families }
 import ./interpretations { Interpretations }
 import ./rules { group_reaches, have_unique_ids, is_lowest_repeated_id, place }
 
@@ -159,4 +160,65 @@ pub fn explain(criteria: [Criterion], a: Candidate, b: Candidate) -> Decision fa
 
   if a.id == b.id { fail DuplicateId { id: a.id } }
   decide(criteria, judge_unshown(criteria, a), judge_unshown(criteria, b))
+}
+
+// A page of the shown list, which is the full ranking without each candidate that has at least the
+// cap's number of its own family ahead of it.
+pub data CappedPage {
+  // The best comes first.
+  results: List<CappedResult>,
+  // decisions[i] says why results[i] beats results[i + 1].
+  decisions: List<Decision>,
+  // For each criterion, how many candidates had to be scored on it to find this page.
+  scored: List<Size>,
+  // The length of the whole shown list.
+  total: Size,
+}
+
+pub data CappedResult {
+  ranked: Ranked,
+  // How many of its family are hidden, in the whole search.
+  hidden: Size,
+}
+
+// A cap of 0 would hide every candidate.
+pub data ZeroCap {}
+
+ZeroCap is Shown {
+  fn text(self) -> Text { "the cap has to be at least 1" }
+}
+
+// Like `rank`, but shows only the best `cap` members of each family. Candidates with the same value
+// for the attribute are one family, and one without it is a family of its own. The offset and the
+// limit count only those that are shown.
+pub fn rank_capped(
+  criteria: [Criterion],
+  candidates: [Candidate],
+  attribute: Str,
+  cap: Size,
+  offset: Size,
+  limit: Size,
+) -> CappedPage fails DuplicateId | ZeroCap {
+  check_ids(candidates)
+  if cap == 0 { fail ZeroCap {} }
+
+  families = number_families(candidates, attribute)
+  sizes = count_members(families, families.size)
+  total = sizes.sum(size => min(size, cap))
+  end = min(offset + limit, total)
+  if offset >= end {
+    return CappedPage { results: [], decisions: [], scored: List.filled(criteria.size, 0), total }
+  }
+
+  selection = buckets.select_shown(criteria, candidates, families, cap, offset, end)
+  results = selection.indexes.map(index => CappedResult {
+    ranked: judge(criteria, candidates[index]),
+    hidden: max(sizes[families[index]] - cap, 0),
+  })
+
+  decisions = List.filled_by(results.size - 1, i => {
+    decide(criteria, results[i].ranked, results[i + 1].ranked)
+  })
+
+  CappedPage { results, decisions, scored: selection.scored, total }
 }

@@ -116,6 +116,31 @@ pub fn full_ranking(criteria: [Criterion], candidates: [Candidate]) -> List<Cand
   scored.map(pair => pair.0)
 }
 
+pub fn are_one_family(attribute: Str, a: Candidate, b: Candidate) -> Bool {
+  match (a.attributes.get(attribute), b.attributes.get(attribute)) {
+    (some(:number(x)), some(:number(y))) => x == y
+    (some(:text(x)), some(:text(y))) => x.bytes == y.bytes
+    else => a.id == b.id
+  }
+}
+
+// The full ranking, without each candidate that has at least `cap` of its family ahead of it.
+pub fn shown_list(
+  criteria: [Criterion],
+  candidates: [Candidate],
+  attribute: Str,
+  cap: Int,
+) -> List<Candidate> {
+  ranking = full_ranking(criteria, candidates)
+  var shown = List<Candidate>()
+  for place, candidate in ranking {
+    ahead = ranking[..place].count(other => are_one_family(attribute, other, candidate))
+    if ahead < cap { shown.push(candidate) }
+  }
+
+  shown
+}
+
 // How a sentence writes a text or a name.
 pub fn written(text: Str) -> Text { text.char_list().map(c => written_char(c)).join("") }
 

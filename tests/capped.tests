@@ -1,0 +1,222 @@
+// Tests pages that cap each family.
+
+import cascade {
+  Candidate, CappedPage, Criterion, DuplicateId, Hit, Value, ZeroCap, rank, rank_capped,
+}
+import random { Rng }
+import ../model
+import ../samples
+
+fn variant(id: Int, price: Int, model_name: Str?, hits: [List<Hit>]) -> Candidate {
+  var attributes = Map<Text, Value>()
+  attributes["price"] = :number(price)
+  if model_name is some(name) { attributes["model"] = :text(Text(name)) }
+  Candidate { id, hits, attributes }
+}
+
+fn shoe(id: Int, typos: u8, price: Int, model_name: Str?) -> Candidate {
+  variant(id, price, model_name, [[Hit { field: 0, position: 0, typos }]])
+}
+
+// By typos and then price, the full ranking is 2, 3, 1, 4, 5, 6, 7, 8, 9.
+const shoes: List<Candidate> = [
+  shoe(1, 0, 900, "hiker"),
+  shoe(2, 0, 700, "hiker"),
+  shoe(3, 0, 800, "hiker"),
+  shoe(4, 0, 1000, "runner"),
+  shoe(5, 1, 300, "runner"),
+  shoe(6, 1, 400, none),
+  shoe(7, 1, 400, none),
+  shoe(8, 2, 100, "hiker"),
+  shoe(9, 3, 200, "slipper"),
+]
+
+const typos_then_price: List<Criterion> = [:typos, :lowest("price")]
+
+fn shoe_page(cap: Size, offset: Size = 0, limit: Size = 20) -> CappedPage {
+  rank_capped(typos_then_price, shoes, "model", cap, offset, limit)
+}
+
+fn ids(page: CappedPage) -> List<Int> { page.results.map(result => result.ranked.id) }
+
+fn hidden(page: CappedPage) -> List<Int> { page.results.map(result => Int(result.hidden)) }
+
+fn sentences(page: CappedPage) -> List<Text> { page.decisions.map(decision => "{decision}") }
+
+test "a cap of 1 shows each family's best, and decides between the neighbors that are left" {
+  page = shoe_page(cap: 1)
+  expect ids(page) == [2, 4, 6, 7, 9]
+  expect hidden(page) == [3, 1, 0, 0, 0]
+  expect page.total == 5
+  expect sentences(page) == [
+    "2 beats 4 on lowest price: 700 against 1000",
+    "4 beats 6 on typos: 0 against 1",
+    "6 beats 7 on lower id, after a tie on every criterion",
+    "7 beats 9 on typos: 1 against 3",
+  ]
+}
+
+test "the criteria choose which variant stands for a product" {
+  page = rank_capped([:lowest("price"), :typos], shoes, "model", cap: 1, offset: 0, limit: 20)
+  expect ids(page) == [8, 9, 5, 6, 7]
+}
+
+test "each shown member of a family gives the same hidden count" {
+  page = shoe_page(cap: 2)
+  expect ids(page) == [2, 3, 4, 5, 6, 7, 9]
+  expect hidden(page) == [2, 2, 0, 0, 0, 0, 0]
+  expect page.total == 7
+}
+
+test "a cap that no family goes over gives the full ranking" {
+  page = shoe_page(cap: each(4, 1 << 56))
+  expect ids(page) == [2, 3, 1, 4, 5, 6, 7, 8, 9]
+  expect hidden(page) == List.filled(9, 0)
+  expect page.total == 9
+}
+
+test "the offset and the limit count shown results, and every page gives the length" {
+  expect ids(shoe_page(cap: 1, offset: 0, limit: 2)) == [2, 4]
+  expect ids(shoe_page(cap: 1, offset: 2, limit: 2)) == [6, 7]
+  expect ids(shoe_page(cap: 1, offset: 3, limit: 2)) == [7, 9]
+  expect ids(shoe_page(cap: 1, offset: 4, limit: 2)) == [9]
+  expect shoe_page(cap: 1, offset: each(0..7), limit: each(0, 2)).total == 5
+}
+
+test "an empty page scores nobody" {
+  empty = CappedPage { results: [], decisions: [], scored: [0, 0], total: 5 }
+  expect shoe_page(cap: 1, offset: each(5, 6, 1 << 56), limit: each(2, 1 << 56)) == empty
+  expect shoe_page(cap: 1, limit: 0) == empty
+  expect rank_capped(typos_then_price, [], "model", 1, 0, 20) == CappedPage { ..empty, total: 0 }
+}
+
+test "neither the groups before a page nor a hidden one between its results are scored again" {
+  // Only 5, 6, 7 and 9 are scored on price.
+  expect shoe_page(cap: 1, offset: 3, limit: 2).scored == [9, 4]
+}
+
+test "a page refuses a repeated id, even of hidden candidates, and then a cap of 0" {
+  limit = each(0, 20)
+  expect shoe_page(cap: 0, limit: limit) fails ZeroCap {}
+
+  repeated = shoes + [shoe(8, 2, 100, "hiker")]
+  expect rank_capped(typos_then_price, repeated, "model", each(0, 1), 0, limit) fails DuplicateId {
+    id: 8,
+  }
+}
+
+expect "{ZeroCap {}}" == "the cap has to be at least 1"
+
+test "families go by exact values, and a misspelled attribute hides nobody" {
+  values: List<Value> = [
+    :number(5),
+    :text("5"),
+    :text("A"),
+    :text("a"),
+    :text(""),
+    :text(""),
+    :number(5),
+  ]
+  name = each("model", "")
+  candidates = List.filled_by(7, i => {
+    Candidate { id: i + 1, attributes: Map.of_pairs([(Text(name), values[i])]) }
+  })
+
+  page = rank_capped([], candidates, name, cap: 1, offset: 0, limit: 20)
+  expect ids(page) == [1, 2, 3, 4, 5]
+  expect hidden(page) == [1, 0, 0, 0, 1]
+  expect ids(rank_capped([], candidates, "modle", 1, 0, 20)) == [1, 2, 3, 4, 5, 6, 7]
+}
+
+test "a variant borrows no word from a sibling" {
+  (red, socks) = (Hit { field: 0, position: 0 }, Hit { field: 0, position: 1 })
+  candidates = [
+    variant(1, 100, "hiker", [[red], []]),
+    variant(2, 200, "hiker", [[], [socks]]),
+    variant(3, 900, "runner", [[red], [socks]]),
+  ]
+
+  page = rank_capped([:words, :lowest("price")], candidates, "model", cap: 1, offset: 0, limit: 20)
+  expect ids(page) == [3, 1]
+  expect sentences(page) == ["3 beats 1 on words matched: 2 against 1"]
+}
+
+type Search { criteria: List<Criterion>, candidates: List<Candidate>, attribute: Text, cap: Size }
+
+// Families go by "brand", which is often a criterion too, or by "model", which makes larger ones.
+fn random_search(edit rng: Rng) -> Search {
+  var candidates = samples.candidates(edit rng)
+  model_count = 1 + rng.below(8)
+  for edit candidate in candidates {
+    if rng.below(8) > 0 {
+      candidate.attributes["model"] = :number(rng.below(model_count))
+    }
+  }
+
+  attribute = if rng.below(3) == 0 { "brand" } else { "model" }
+  Search { criteria: samples.criteria(edit rng), candidates, attribute, cap: 1 + rng.below(4) }
+}
+
+fn Search.page(self, offset: Size, limit: Size) -> CappedPage {
+  rank_capped(@criteria, @candidates, @attribute, @cap, offset, limit)
+}
+
+fn Search.shuffle(edit self, edit rng: Rng) {
+  rng.shuffle(edit @candidates)
+  for edit candidate in @candidates {
+    for edit hits in candidate.hits { rng.shuffle(edit hits) }
+  }
+}
+
+fn expect_the_models_page(search: Search, offset: Size, limit: Size) {
+  Search { criteria, candidates, attribute, cap } = search
+  page = search.page(offset, limit)
+  shown = model.shown_list(criteria, candidates, attribute, cap)
+  expected = shown[min(offset, shown.size)..].first_items(limit)
+  expect ids(page) == expected.map(candidate => candidate.id)
+  expect page.total == shown.size
+  expect page.decisions == List.filled_by(max(expected.size - 1, 0), i => {
+    model.decision(criteria, expected[i], expected[i + 1])
+  })
+
+  uncapped = rank(criteria, candidates, offset: 0, limit: candidates.size).results
+  for i, result in page.results {
+    expect uncapped.has(result.ranked)
+    expect result.hidden == candidates.count(other => {
+      model.are_one_family(attribute, other, expected[i]) and not shown.has(other)
+    })
+  }
+
+  // A criterion is needed for those that tie with some result on all the criteria before it.
+  best = candidates.map(candidate => model.best_scores(criteria, candidate))
+  expect page.scored == List.filled_by(criteria.size, n => {
+    best.count(scores => page.results.any(result => result.ranked.scores[..n] == scores[..n]))
+  })
+}
+
+test "any page is that part of the model's shown list" (seed: u64) {
+  var rng = random.new(seed)
+  search = random_search(edit rng)
+  total = search.page(offset: 0, limit: 0).total
+  for _ in 0..3 {
+    expect_the_models_page(search, rng.below(total + 2), rng.below(9))
+  }
+}
+
+test "capped pages of any sizes join up, and shuffling the input changes none of them" (seed: u64) {
+  var rng = random.new(seed)
+  var search = random_search(edit rng)
+  whole = search.page(offset: 0, limit: search.candidates.size)
+
+  var joined = List<cascade.CappedResult>()
+  while joined.size < whole.total {
+    limit = 1 + rng.below(6)
+    page = search.page(joined.size, limit)
+    search.shuffle(edit rng)
+    expect search.page(joined.size, limit) == page
+    expect not page.results.is_empty()
+    joined.extend(page.results)
+  }
+
+  expect joined == whole.results
+}
