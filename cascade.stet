@@ -11,7 +11,7 @@ import ./criteria
 import ./decisions {
   decide, explains, is_best_to_show, is_judgement, is_picked, judge, judge_unshown,
 }
-import ./families { count_members, number_families }
+import ./families { count_members, find_family, number_families }
 import ./interpretations { Interpretations }
 import ./rules { group_reaches, have_unique_ids, is_lowest_repeated_id, place }
 
@@ -221,4 +221,37 @@ pub fn rank_capped(
   })
 
   CappedPage { results, decisions, scored: selection.scored, total }
+}
+
+pub type Visibility =
+  // It's in the shown list.
+  | shown
+  // It's hidden, and this is why its family's last shown member beats it.
+  | hidden(Decision)
+
+// No candidate has the id that was asked about.
+pub data UnknownId { id: Int }
+
+UnknownId is Shown {
+  fn text(self) -> Text { "no candidate has the id {@id}" }
+}
+
+// Says whether `rank_capped` shows the candidate with this id on any page, and if it doesn't, why.
+pub fn explain_capped(
+  criteria: [Criterion],
+  candidates: [Candidate],
+  attribute: Str,
+  cap: Size,
+  id: Int,
+) -> Visibility fails DuplicateId | ZeroCap | UnknownId {
+  check_ids(candidates)
+  if cap == 0 { fail ZeroCap {} }
+  asked = candidates.first_where(candidate => candidate.id == id) else fail UnknownId { id }
+
+  family = find_family(candidates, attribute, asked)
+  if family.size <= cap { return :shown }
+  last_shown = family[buckets.select(criteria, family, cap - 1, cap).indexes[0]]
+  if last_shown.id == id { return :shown }
+  decision = explain(criteria, last_shown, asked)
+  if decision.winner == id { :shown } else { :hidden(decision) }
 }

@@ -22,3 +22,13 @@ internal fn count_members(families: [Size], family_count: Size) -> List<Size> {
   for family in families { sizes[family] += 1 }
   sizes
 }
+
+// Returns the members of one candidate's family.
+internal fn find_family(
+  candidates: [Candidate],
+  attribute: Str,
+  member: Candidate,
+) -> List<Candidate> {
+  value = member.attributes.get(attribute) else return [member]
+  candidates.filter(other => other.attributes.get(attribute) == value)
+}

@@ -1,7 +1,8 @@
-// Tests pages that cap each family.
+// Tests pages that cap each family, and the question of why a candidate isn't on them.
 
 import cascade {
-  Candidate, CappedPage, Criterion, DuplicateId, Hit, Value, ZeroCap, rank, rank_capped,
+  Candidate, CappedPage, Criterion, DuplicateId, Hit, UnknownId, Value, Visibility, ZeroCap,
+  explain_capped, rank, rank_capped,
 }
 import random { Rng }
 import ../model
@@ -219,4 +220,69 @@ test "capped pages of any sizes join up, and shuffling the input changes none of
   }
 
   expect joined == whole.results
+}
+
+fn ask(cap: Size, id: Int) -> Visibility {
+  explain_capped(typos_then_price, shoes, "model", cap, id)
+}
+
+test "a hidden candidate is told why its family's last shown member beats it" {
+  expect ask(cap: 1, id: 8) is :hidden(why) and "{why}" == "2 beats 8 on typos: 0 against 2"
+  expect ask(cap: 1, id: 6) is :shown
+  expect ask(cap: 2, id: 1) is :hidden(decision)
+    and "{decision}" == "3 beats 1 on lowest price: 800 against 900"
+  expect ask(cap: 2, id: each(2, 3, 5)) is :shown
+}
+
+test "the question refuses a repeated id, then a cap of 0, and then an unknown id" {
+  expect ask(cap: 1, id: 10) fails UnknownId { id: 10 }
+  expect ask(cap: 0, id: 10) fails ZeroCap {}
+  expect explain_capped([], [], "model", cap: 1, id: 0) fails UnknownId { id: 0 }
+
+  repeated = shoes + [shoe(8, 2, 100, "hiker")]
+  (cap, id) = (each(0, 1), each(6, 10))
+  expect explain_capped(typos_then_price, repeated, "model", cap, id) fails DuplicateId { id: 8 }
+}
+
+expect "{UnknownId { id: 10 }}" == "no candidate has the id 10"
+
+test "the answer about each id agrees with the model's shown list, in any order" (seed: u64) {
+  var rng = random.new(seed)
+  var search = random_search(edit rng)
+  Search { criteria, candidates, attribute, cap } = copy search
+  shown = model.shown_list(criteria, candidates, attribute, cap)
+  for asked in candidates {
+    search.shuffle(edit rng)
+    answer = explain_capped(criteria, search.candidates, attribute, cap, asked.id)
+    last_shown = shown.last_where(other => model.are_one_family(attribute, other, asked))
+      else panic("every family has a shown member")
+    if shown.has(asked) {
+      expect answer is :shown
+    } else {
+      expect answer == :hidden(model.decision(criteria, last_shown, asked))
+    }
+  }
+}
+
+test "any input at all gets a page and an answer, or a refusal that it deserves" (
+  criteria: List<Criterion>,
+  candidates: List<Candidate>,
+  attribute: Text,
+  cap: Size,
+  offset: Size,
+  limit: Size,
+) {
+  page = rank_capped(criteria, candidates, attribute, cap, offset, limit) catch refused {
+    match refused {
+      DuplicateId(repeated) => expect candidates.count(other => other.id == repeated.id) > 1
+      ZeroCap(_) => expect cap == 0
+    }
+
+    return
+  }
+
+  expect page.results.size == (page.total - offset).clamp(0, limit)
+  expect page.total == candidates.count(asked => {
+    explain_capped(criteria, candidates, attribute, cap, asked.id) is :shown
+  })
 }
