@@ -42,14 +42,16 @@ fn main() {
 2 beats 1 on typos: 0 against 1
 ```
 
-demo/main.stet is a longer example, which finds the hits too. Build it with `stet build demo/main.stet -o tmp/demo`.
+demo/main.stet is a longer example, which finds the hits too, and has variants. Build it with `stet build demo/main.stet -o tmp/demo`.
 
 | Call | What it returns |
 |-|-|
 | `rank(criteria, candidates, offset, limit)` | A `Page`. Each of its `results` has an id, a score for each criterion, and the hits that it was judged on, which are the ones to highlight. `decisions[i]` says why result `i` beats the next. `scored` says how many candidates each criterion had to look at. |
 | `explain(criteria, a, b)` | The `Decision` between any two candidates, such as the last on one page and the first on the next. |
+| `rank_capped(criteria, candidates, attribute, cap, offset, limit)` | A `CappedPage`, with at most `cap` results from each family. See Variants, below. |
+| `explain_capped(criteria, candidates, attribute, cap, id)` | A `Visibility`, which says whether that id is shown, and if it isn't, why. |
 
-Both fail with `DuplicateId` if two candidates share an id, and it names the lowest id that's repeated. For the next page, add the limit to the offset, and pass the same candidates in any order.
+They all fail with `DuplicateId` if two candidates share an id, and it names the lowest id that's repeated. For the next page, add the limit to the offset, and pass the same candidates in any order.
 
 ## Criteria
 They can come in any order, and more than once. Candidates that tie on all of them go by lower id.
@@ -72,6 +74,57 @@ One word of a text can stand for two words of the query. If you report the "red"
 
 A candidate can have hits for up to 2^31 words, and `:field_importance` can list up to 2^31 fields, so that a score always fits in an Int.
 
+## Variants
+If each size and color is its own candidate, one product can fill a page. `rank_capped` takes an attribute and a cap, such as one result for each model or three for each seller:
+
+```stet
+import shop/cascade { Candidate, Criterion }
+
+fn variant(id: Int, model: Text, cents: Int) -> Candidate {
+  Candidate { id, attributes: Map.of_pairs([("model", :text(model)), ("price", :number(cents))]) }
+}
+
+fn main() {
+  criteria: List<Criterion> = [:lowest("price")]
+  candidates = [
+    variant(1, "hiker", 900),
+    variant(2, "hiker", 700),
+    variant(3, "hiker", 800),
+    variant(4, "runner", 1000),
+  ]
+
+  page = cascade.rank_capped(criteria, candidates, "model", cap: 1, offset: 0, limit: 20)
+  Console.print("{page.total} results")
+  for result in page.results { Console.print("{result.ranked.id}, and {result.hidden} more") }
+
+  match cascade.explain_capped(criteria, candidates, "model", cap: 1, id: 3) {
+    :shown => Console.print("3 is shown")
+    :hidden(decision) => Console.print("{decision}")
+  }
+}
+```
+```text
+2 results
+2, and 2 more
+4, and 0 more
+2 beats 3 on lowest price: 700 against 800
+```
+
+Candidates with the same value for the attribute are one *family*. The number 5 and the text "5" differ, texts go by their bytes, and the empty text is a value like any other. A candidate without the attribute is a family of its own, so a misspelled name hides nobody. The attribute may also be one of the criteria.
+
+The *shown list* is the full ranking without each candidate that has at least `cap` of its own family ahead of it. So your criteria choose which variant stands for a product, and a family's members aren't pulled together. Each is judged on its own hits and attributes. The offset and the limit count shown results only.
+
+| A `CappedPage` has | What it is |
+|-|-|
+| `results` | Each has `ranked`, which is the id, scores and hits that `rank` gives it, and `hidden`, which is how many of its family are hidden in the whole search. |
+| `decisions` | Why each result beats the next, whoever is hidden between them. |
+| `total` | The length of the whole shown list, even if the page is empty. |
+| `scored` | How many candidates each criterion had to look at. |
+
+`explain_capped` returns `:shown` if the id is anywhere in the shown list. Otherwise it returns `:hidden`, with the decision by which the family's last shown member beats it.
+
+Both calls refuse a repeated id with `DuplicateId`, even if both candidates would be hidden, and next a cap of 0 with `ZeroCap`, even for an empty page. Last, `explain_capped` refuses an id that no candidate has with `UnknownId`, which names it.
+
 ## Sentences
 A `Decision` prints as one line, whatever a seller put in a text, so it can go in a log:
 
@@ -87,6 +140,8 @@ That's only the wording. Texts are compared by their own bytes, and scores and a
 A criterion is only worked out for the tied groups that reach the page, and a candidate's choices of hits are never listed one by one. With three words and the five criteria above, test/large.stet finds the first page of 10,000 candidates in about 5 ms, and of a million in under a second. One text with a million hits also takes under a second.
 
 Only the page's own results pay for choosing which hits to show, and `explain` doesn't. For that text it adds up to 0.4 seconds.
+
+A capped page also works out a criterion only for the groups that its results are in, however deep the page is. By price and then stars, test/large_capped.stet finds one in the middle of a million candidates in about 0.2 seconds. `explain_capped` checks every id, and then copies and scores just one family. Among that million, it takes under 0.1 seconds for a family of 20, and about 0.4 if they're all one family.
 
 Closeness looks at every pair of hits that are within its reach, so a long reach costs more where hits are dense. At a reach of 255, that text takes 2 seconds and 0.5 GB. If it's one word over and over, and the query is that word ten times, it takes 10 seconds and 4 GB.
 

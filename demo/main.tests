@@ -23,6 +23,12 @@ test "each criterion decides one pair, and putting price earlier changes the win
     2. red wool socks for children
          beats the next on lowest price: 900 against 1100
     3. wool hiking socks in red
+    One size of each, showing 3 of 6:
+    1. red wool socks for children (small), and 2 more
+    2. wool hiking socks in red (small), and 2 more
+    3. red wool socks (small), and 2 more
+    red wool socks (large) is hidden
+         red wool socks (small) beats it on lowest price: 1400 against 1500
 
     """
 }
