@@ -45,6 +45,10 @@ internal fn select(
     faced == criteria and group_reaches(criteria, level, candidates, candidate, start, end)
   }
 
+  claim before Contender.face(_, _, _, candidate) {
+    any each in candidates { identical(each, candidate) }
+  }
+
   claim Contender.face.calls.size == result.scored.sum(), result.scored.size == criteria.size
 
   var contenders = List.filled_by(candidates.size, index => Contender { index })

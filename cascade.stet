@@ -13,7 +13,9 @@ import ./decisions {
 }
 import ./families { count_members, find_family, number_families }
 import ./interpretations { Interpretations }
-import ./rules { group_reaches, have_unique_ids, is_lowest_repeated_id, place }
+import ./rules {
+  Search, are_one_family, family_of, group_reaches, have_unique_ids, is_lowest_repeated_id, place,
+}
 
 pub type Hit = criteria.Hit
 pub type Value = criteria.Value
@@ -244,14 +246,60 @@ pub fn explain_capped(
   cap: Size,
   id: Int,
 ) -> Visibility fails DuplicateId | ZeroCap | UnknownId {
+  spec search = Search { criteria, candidates, attribute, cap }
+
+  claim terminates
+  claim never panics
+  claim if not have_unique_ids(candidates) {
+    fails DuplicateId(refused) and is_lowest_repeated_id(candidates, refused.id)
+  } else if cap == 0 {
+    fails ZeroCap
+  } else if candidates.all(candidate => candidate.id != id) {
+    fails UnknownId(refused) and refused.id == id
+  } else {
+    succeeds
+  }
+
+  claim if succeeds {
+    any asked in candidates { asked.id == id and is_visibility_of(result, search, asked) }
+  }
+
+  // Only its family is scored, and no hits are chosen to show.
+  claim before buckets.Contender.face(_, _, _, scored) { is_in_family_of(id, search, scored) }
+  claim before judge_unshown(_, scored) { is_in_family_of(id, search, scored) }
+  claim never uses Interpretations.new except [judge_unshown, buckets.Contender.face]
+  claim never uses Criterion.score except [judge_unshown, buckets.Contender.face]
+
   check_ids(candidates)
   if cap == 0 { fail ZeroCap {} }
   asked = candidates.first_where(candidate => candidate.id == id) else fail UnknownId { id }
 
   family = find_family(candidates, attribute, asked)
+  proof rules.filter_keeps_ids_unique(candidates, other => are_one_family(attribute, other, asked))
+  proof rules.members_share_a_family(search, asked)
+  proof rules.place_is_in_range(criteria, family, asked)
   if family.size <= cap { return :shown }
   last_shown = family[buckets.select(criteria, family, cap - 1, cap).indexes[0]]
+  proof rules.family_places_follow_the_order(search, asked, last_shown)
+  proof rules.family_places_follow_the_order(search, last_shown, asked)
   if last_shown.id == id { return :shown }
   decision = explain(criteria, last_shown, asked)
   if decision.winner == id { :shown } else { :hidden(decision) }
+}
+
+spec fn is_visibility_of(answer: Visibility, search: Search, asked: Candidate) -> Bool {
+  match answer {
+    :shown => search.shows(asked)
+    :hidden(decision) => not search.shows(asked) and any last_shown in search.candidates {
+      are_one_family(search.attribute, last_shown, asked)
+        and search.place_in_family(last_shown) == search.cap - 1
+        and explains(decision, search.criteria, last_shown, asked)
+    }
+  }
+}
+
+spec fn is_in_family_of(id: Int, search: Search, candidate: Candidate) -> Bool {
+  any asked in search.candidates {
+    asked.id == id and are_one_family(search.attribute, candidate, asked)
+  }
 }

@@ -1,6 +1,7 @@
 // Sorts candidates into families, by their values for one attribute. This scores nobody.
 
 import ./criteria { Candidate, Value }
+import ./rules { family_of, have_unique_ids }
 
 // Returns the number of each candidate's family, which is the index of its first member.
 internal fn number_families(candidates: [Candidate], attribute: Str) -> List<Size> {
@@ -29,6 +30,9 @@ internal fn find_family(
   attribute: Str,
   member: Candidate,
 ) -> List<Candidate> {
+  proved require have_unique_ids(candidates), candidates.any(each => identical(each, member))
+  claim identical(result, family_of(candidates, attribute, member))
+
   value = member.attributes.get(attribute) else return [member]
   candidates.filter(other => other.attributes.get(attribute) == value)
 }

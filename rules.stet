@@ -1,7 +1,7 @@
 // What the right ranking is, in the slowest and plainest terms. The package's claims are written in
 // these words, and none of this is compiled.
 
-part proofs/rules
+part proofs/rules, proofs/shown
 
 import ./criteria {
   Candidate, Criterion, Hit, Value, are_same_hits, found_words, is_interpretation,
@@ -133,4 +133,45 @@ internal spec fn is_same_candidate(a: Candidate, b: Candidate) -> Bool {
 
 internal spec fn are_same_candidates(a: [Candidate], b: [Candidate]) -> Bool {
   a.size == b.size and every i in 0..a.size { a[i].id == b[i].id and is_same_candidate(a[i], b[i]) }
+}
+
+// A search that shows at most `cap` members of each family.
+internal spec data Search {
+  criteria: List<Criterion>,
+  candidates: List<Candidate>,
+  attribute: Text,
+  cap: Int,
+}
+
+// A candidate without the attribute is only in a family with itself.
+internal spec fn are_one_family(attribute: Str, a: Candidate, b: Candidate) -> Bool {
+  a.attributes.get(attribute) == b.attributes.get(attribute)
+    and (a.attributes.has(attribute) or a.id == b.id)
+}
+
+internal spec fn family_of(
+  candidates: [Candidate],
+  attribute: Str,
+  member: Candidate,
+) -> [Candidate] {
+  candidates.filter(other => are_one_family(attribute, other, member))
+}
+
+// How many of a candidate's own family are ahead of it in the full ranking.
+internal spec fn Search.place_in_family(self, candidate: Candidate) -> Int {
+  opaque
+  place(@criteria, family_of(@candidates, @attribute, candidate), candidate)
+}
+
+internal spec fn Search.shows(self, candidate: Candidate) -> Bool {
+  @place_in_family(candidate) < @cap
+}
+
+// The candidates that are shown. A `place` among these is a place in the shown list.
+internal spec fn Search.shown(self) -> [Candidate] {
+  @candidates.filter(candidate => @shows(candidate))
+}
+
+internal spec fn Search.hidden_count(self, member: Candidate) -> Int {
+  family_of(@candidates, @attribute, member).count(other => not @shows(other))
 }
