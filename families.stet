@@ -1,12 +1,31 @@
 // Sorts candidates into families, by their values for one attribute. This scores nobody.
 
+part proofs/families
+
+import ./counting
 import ./criteria { Candidate, Value }
-import ./rules { family_of, have_unique_ids }
+import ./rules { Search, are_one_family, family_of, have_unique_ids }
 
 // Returns the number of each candidate's family, which is the index of its first member.
 internal fn number_families(candidates: [Candidate], attribute: Str) -> List<Size> {
+  proved require have_unique_ids(candidates)
+  claim are_family_numbers(result, candidates, attribute)
+
   var firsts = Map<Value, Size>(), families = List<Size>()
   for index, candidate in candidates {
+    invariant families.size == index
+    invariant every value, first in firsts {
+      first < index and candidates[first].attributes.get(attribute) == value
+    }
+
+    invariant every i, family in families {
+      if candidates[i].attributes.get(attribute) is some(value) {
+        firsts.get(value) == family
+      } else {
+        family == i
+      }
+    }
+
     if candidate.attributes.get(attribute) is some(value) {
       families.push(firsts.get_or_insert(value, index))
     } else {
@@ -19,8 +38,16 @@ internal fn number_families(candidates: [Candidate], attribute: Str) -> List<Siz
 
 // Given the families of some candidates, returns how many of them are in each family.
 internal fn count_members(families: [Size], family_count: Size) -> List<Size> {
+  proved require every family in families { family < family_count }
+  claim result.size == family_count, are_family_sizes(result, families)
+
   var sizes = List.filled(family_count, Size(0))
-  for family in families { sizes[family] += 1 }
+  for at, family in families {
+    invariant sizes.size == family_count, are_family_sizes(sizes, families[..at])
+
+    sizes[family] += 1
+  }
+
   sizes
 }
 

@@ -3,6 +3,7 @@
 
 part proofs/rules, proofs/shown
 
+import ./counting
 import ./criteria {
   Candidate, Criterion, Hit, Value, are_same_hits, found_words, is_interpretation,
   same_hits_find_the_same_words,

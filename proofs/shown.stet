@@ -42,3 +42,42 @@ internal proof fn place_is_in_range(
   require candidates.any(each => identical(each, candidate))
   claim 0 <= place(criteria, candidates, candidate) < candidates.size
 }
+
+internal spec fn Search.shows_at(self, index: Int) -> Bool {
+  0 <= index < @candidates.size and @shows(@candidates[index])
+}
+
+proof fn first_places_are_taken(criteria: [Criterion], candidates: [Candidate], count: Int) {
+  require have_unique_ids(candidates), count >= 0
+  claim candidates.count(each => place(criteria, candidates, each) < count)
+    == min(candidates.size, count)
+
+  places = candidates.map(each => place(criteria, candidates, each))
+  prove every j in 0..places.size {
+    every i in 0..j { places[i] != places[j] }
+  } by {
+    places_follow_the_order(criteria, candidates, candidates[i], candidates[j])
+  }
+
+  prove every i in 0..places.size { 0 <= places[i] < places.size } by {
+    place_is_in_range(criteria, candidates, candidates[i])
+  }
+
+  counting.distinct_indexes_fill_the_start(places, count)
+}
+
+internal proof fn a_family_fills_its_cap(search: Search, member: Candidate) {
+  require have_unique_ids(search.candidates), search.cap >= 0
+
+  spec family = family_of(search.candidates, search.attribute, member)
+
+  claim family.count(other => search.shows(other)) == min(family.size, search.cap)
+  claim search.hidden_count(member) == max(family.size - search.cap, 0)
+
+  filter_keeps_ids_unique(
+    search.candidates,
+    other => are_one_family(search.attribute, other, member),
+  )
+  members_share_a_family(search, member)
+  first_places_are_taken(search.criteria, family, search.cap)
+}
