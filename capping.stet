@@ -31,21 +31,23 @@ internal fn select_shown(
   // Now that nobody ties, a family's first members are its best.
   contenders.sort_by(contender => (contender.bucket, candidates[contender.index].id))
   shown = first_members(contenders, families, room)
-  indexes = shown[start - ahead..end - ahead].map(member => member.index)
+  indexes = shown[start - ahead..end - ahead].map(contender => contender.index)
   Selection { indexes, scored }
 }
 
-// A contender, as one of its family.
-type Member { index: Size, family: Size, bucket: Size }
-
-// Returns the first contenders of each family, as many as it has room for, in the same order.
-fn first_members(contenders: [Contender], families: [Size], take room: List<Size>) -> List<Member> {
-  var firsts = List<Member>()
+// Returns the first contenders of each family, as many as it has room for, in the same order. They
+// have only their indexes and buckets.
+fn first_members(
+  contenders: [Contender],
+  families: [Size],
+  take room: List<Size>,
+) -> List<Contender> {
+  var firsts = List<Contender>()
   for contender in contenders {
     family = families[contender.index]
     if room[family] > 0 {
       room[family] -= 1
-      firsts.push(Member { index: contender.index, family, bucket: contender.bucket })
+      firsts.push(Contender { index: contender.index, bucket: contender.bucket })
     }
   }
 
@@ -61,10 +63,10 @@ fn keep_buckets_on_page(
   start: Size,
   end: Size,
 ) -> Size {
-  stand_ins = first_members(contenders, families, room)
-  on_page = Set.of(stand_ins[start..end].map(member => member.bucket))
+  var stand_ins = first_members(contenders, families, room)
+  dropped = keep_buckets_that_reach(edit stand_ins, start, end)
+  on_page = Set.of(stand_ins.map(stand_in => stand_in.bucket))
   contenders.retain(contender => on_page.has(contender.bucket))
-  kept = stand_ins.filter(member => on_page.has(member.bucket))
-  room = count_members(kept.map(member => member.family), families.size)
-  stand_ins.count(member => member.bucket < stand_ins[start].bucket)
+  room = count_members(stand_ins.map(stand_in => families[stand_in.index]), families.size)
+  dropped
 }
