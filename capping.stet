@@ -42,8 +42,16 @@ fn first_members(
   families: [Size],
   take room: List<Size>,
 ) -> List<Contender> {
+  proved require all_have_families(contenders, families), room.size == families.size
+  claim identical(result, firsts_of(contenders, families, old room))
+
   var firsts = List<Contender>()
-  for contender in contenders {
+  for at, contender in contenders {
+    invariant identical(firsts, firsts_of(contenders[..at], families, old room))
+    invariant room.size == families.size and every number, left in room {
+      left == max((old room)[number] - count_in(contenders[..at], families, number), 0)
+    }
+
     family = families[contender.index]
     if room[family] > 0 {
       room[family] -= 1

@@ -25,3 +25,32 @@ internal proof fn distinct_indexes_fill_the_start(indexes: [Int], count: Int) {
     )
   }
 }
+
+// If a group's members are chosen up to its room, and no late one is chosen over an early one, then
+// its early members are chosen up to its room too.
+internal proof fn early_items_fill_the_room<T: Exact>(
+  xs: [T],
+  is_member: fn(T) -> Bool,
+  is_early: fn(T) -> Bool,
+  is_chosen: fn(T) -> Bool,
+  room: Int,
+) {
+  require xs.count(x => is_member(x) and is_chosen(x)) == min(xs.count(is_member), room)
+  require every a in xs {
+    every b in xs {
+      if is_member(a) and is_member(b) and is_early(a) and not is_early(b) and is_chosen(b) {
+        is_chosen(a)
+      }
+    }
+  }
+
+  claim xs.count(x => is_member(x) and is_early(x) and is_chosen(x))
+    == min(xs.count(x => is_member(x) and is_early(x)), room)
+
+  if xs.any(x => is_member(x) and is_early(x) and not is_chosen(x)) {
+    prove xs.count(x => is_member(x) and not is_early(x) and is_chosen(x)) == 0
+    prove xs.count(x => is_member(x) and is_early(x) and not is_chosen(x)) > 0
+  } else {
+    prove xs.count(x => is_member(x) and is_early(x) and not is_chosen(x)) == 0
+  }
+}
