@@ -2,12 +2,12 @@
 // buckets into finer ones. A bucket that lies wholly before or after the page is dropped, so the
 // later criteria never look at its members.
 
-part capping, proofs/buckets, proofs/stand_ins
+part capping, proofs/buckets, proofs/capping, proofs/stand_ins
 
 import ./counting
 import ./criteria { Candidate, Criterion, Hit, Value, is_interpretation }
 import ./decisions { are_survivors }
-import ./families { are_family_numbers, count_members }
+import ./families { are_family_numbers, count_members, size_says_who_is_shown }
 import ./interpretations { Interpretations }
 import ./rules {
   Search, beats, best_score, group_reaches, have_unique_ids, leads, place, survivors, ties,

@@ -12,24 +12,76 @@ part of buckets
 internal fn select_shown(
   criteria: [Criterion],
   candidates: [Candidate],
+  attribute: ProofOnly<Str>,
   families: [Size],
   cap: Size,
   start: Size,
   end: Size,
 ) -> Selection {
+  spec search = Search { criteria, candidates, attribute, cap }
+
+  proved require start < end <= search.shown().size, are_families_of(families, search)
+  claim result.indexes.size == end - start
+  claim every i, index in result.indexes {
+    index < candidates.size and search.shows_in_place(candidates[index], start + i)
+  }
+
+  claim before Contender.face(_, faced, level, candidate) {
+    faced == criteria and group_reaches(criteria, level, search.shown(), candidate, start, end)
+  }
+
+  claim Contender.face.calls.size == result.scored.sum(), result.scored.size == criteria.size
+
   var contenders = List.filled_by(candidates.size, index => Contender { index })
   var room = List.filled(families.size, cap)  // How many of each family's contenders may be shown.
   var scored = List<Size>()
   var ahead: Size = 0  // How many shown candidates were dropped for coming before the page.
+  proof nobody_is_dropped_at_first(contenders, room, start, end, families, search)
+  prove every contender in contenders {
+    is_current(contender, criteria, 0, candidates[contender.index])
+  } by {
+    rules.all_survive_at_first(criteria, candidates[contender.index])
+  }
+
   for level in 0..criteria.size {
+    invariant are_current(contenders, criteria, level, candidates)
+    invariant are_bucketed(contenders, criteria, level, candidates)
+    invariant account_for_the_rest(contenders, room, ahead, families, search)
+    invariant all_buckets_are_on_page(contenders, start - ahead, end - ahead, search)
+    invariant ahead <= start, end - ahead <= only_shown(contenders, search).size
+
+    proof kept_groups_have_a_result(contenders, room, ahead, level, start, end, families, search)
+    spec unsplit = contenders
     scored.push(contenders.size)
     score_all(edit contenders, criteria, level, candidates)
     split_buckets(edit contenders, criteria, level, candidates)
-    ahead += keep_buckets_on_page(edit contenders, families, edit room, start - ahead, end - ahead)
+    proof reordering_drops_nobody(unsplit, contenders, room, ahead, families, search)
+
+    spec split = contenders
+    spec room_before = room
+    proof firsts_stand_in_for_the_shown(split, families, room, search, level + 1)
+    dropped = keep_buckets_on_page(edit contenders, families, edit room, start - ahead, end - ahead)
+    proof trimming_keeps_the_page(
+      split,
+      room_before,
+      contenders,
+      room,
+      ahead,
+      level + 1,
+      start - ahead,
+      end - ahead,
+      dropped,
+      families,
+      search,
+    )
+    ahead += dropped
   }
 
   // Now that nobody ties, a family's first members are its best.
+  spec tied = contenders
   contenders.sort_by(contender => (contender.bucket, candidates[contender.index].id))
+  proof reordering_drops_nobody(tied, contenders, room, ahead, families, search)
+  proof sorted_firsts_are_in_place(contenders, room, ahead, families, search)
   shown = first_members(contenders, families, room)
   indexes = shown[start - ahead..end - ahead].map(contender => contender.index)
   Selection { indexes, scored }
@@ -71,10 +123,30 @@ fn keep_buckets_on_page(
   start: Size,
   end: Size,
 ) -> Size {
+  spec firsts = firsts_of(old contenders, families, old room)
+
+  proved require all_have_families(contenders, families), room.size == families.size
+  proved require are_in_bucket_order(contenders)
+  proved require start < end <= firsts_of(contenders, families, room).size
+  claim is_trimming(firsts, old contenders, contenders, room, families, start, end, result)
+  claim every kept in contenders {
+    any contender in old contenders { identical(kept, contender) }
+  }
+
+  proof firsts_are_in_order(contenders, families, room)
   var stand_ins = first_members(contenders, families, room)
   dropped = keep_buckets_that_reach(edit stand_ins, start, end)
   on_page = Set.of(stand_ins.map(stand_in => stand_in.bucket))
   contenders.retain(contender => on_page.has(contender.bucket))
   room = count_members(stand_ins.map(stand_in => families[stand_in.index]), families.size)
+  prove are_buckets_that_reach(firsts, dropped, dropped + stand_ins.size, start, end)
+  prove are_kept_for(stand_ins, old contenders, contenders, room, families) by {
+    filter_same(
+      old contenders,
+      contender => on_page.has(contender.bucket),
+      contender => has_bucket(stand_ins, contender.bucket),
+    )
+  }
+
   dropped
 }

@@ -212,7 +212,8 @@ pub fn rank_capped(
     return CappedPage { results: [], decisions: [], scored: List.filled(criteria.size, 0), total }
   }
 
-  selection = buckets.select_shown(criteria, candidates, families, cap, offset, end)
+  selection =
+    buckets.select_shown(criteria, candidates, proof_only(attribute), families, cap, offset, end)
   results = selection.indexes.map(index => CappedResult {
     ranked: judge(criteria, candidates[index]),
     hidden: max(sizes[families[index]] - cap, 0),

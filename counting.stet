@@ -54,3 +54,55 @@ internal proof fn early_items_fill_the_room<T: Exact>(
     prove xs.count(x => is_member(x) and is_early(x) and not is_chosen(x)) == 0
   }
 }
+
+// The same, where the early ones are those before an index.
+internal proof fn an_item_is_chosen_if_there_is_room<T: Exact>(
+  xs: [T],
+  is_member: fn(T) -> Bool,
+  is_chosen: fn(T) -> Bool,
+  room: Int,
+  at: Int,
+) {
+  require 0 <= at < xs.size, is_member(xs[at])
+  require xs.count(x => is_member(x) and is_chosen(x)) == min(xs.count(is_member), room)
+  require every j in 0..xs.size {
+    every i in 0..j {
+      if is_member(xs[i]) and is_member(xs[j]) and is_chosen(xs[j]) { is_chosen(xs[i]) }
+    }
+  }
+
+  claim is_chosen(xs[at]) == (xs[..at].count(is_member) < room)
+
+  prove identical(xs, xs[..at] + xs[at..])
+
+  count_join(xs[..at], xs[at..], is_member)
+  count_join(xs[..at], xs[at..], x => is_member(x) and is_chosen(x))
+  if is_chosen(xs[at]) {
+    count_same(xs[..at], is_member, x => is_member(x) and is_chosen(x))
+  } else {
+    prove xs[at..].count(x => is_member(x) and is_chosen(x)) == 0
+  }
+}
+
+internal proof fn filters_commute<T: Exact>(xs: [T], f: fn(T) -> Bool, g: fn(T) -> Bool) {
+  claim identical(xs.filter(f).filter(g), xs.filter(g).filter(f))
+}
+
+internal proof fn filter_keeps_a_slice<T: Exact>(xs: [T], keep: fn(T) -> Bool, from: Int, to: Int) {
+  require 0 <= from <= to <= xs.size, every i, x in xs { keep(x) == (from <= i < to) }
+  claim identical(xs.filter(keep), xs[from..to])
+
+  prove identical(xs, xs[..from] + xs[from..to] + xs[to..])
+
+  filter_none(xs[..from], keep)
+  filter_all(xs[from..to], keep)
+  filter_none(xs[to..], keep)
+}
+
+internal proof fn filter_moves_an_item_up<T: Exact>(xs: [T], keep: fn(T) -> Bool, at: Int) {
+  require 0 <= at < xs.size, keep(xs[at])
+
+  spec moved = xs[..at].count(keep)
+
+  claim moved < xs.filter(keep).size and identical(xs.filter(keep)[moved], xs[at])
+}

@@ -173,6 +173,11 @@ internal spec fn Search.shown(self) -> [Candidate] {
   @candidates.filter(candidate => @shows(candidate))
 }
 
+// Whether a candidate has this place in the shown list, from 0.
+internal spec fn Search.shows_in_place(self, candidate: Candidate, at: Int) -> Bool {
+  @shows(candidate) and place(@criteria, @shown(), candidate) == at
+}
+
 internal spec fn Search.hidden_count(self, member: Candidate) -> Int {
   family_of(@candidates, @attribute, member).count(other => not @shows(other))
 }

@@ -81,3 +81,27 @@ internal proof fn a_family_fills_its_cap(search: Search, member: Candidate) {
   members_share_a_family(search, member)
   first_places_are_taken(search.criteria, family, search.cap)
 }
+
+// Where the candidate at this index is in `shown()`.
+internal spec fn Search.shown_index(self, index: Int) -> Int {
+  opaque
+
+  claim 0 <= result <= max(index, 0)
+
+  if 0 <= index <= @candidates.size {
+    @candidates[..index].count(candidate => @shows(candidate))
+  } else {
+    0
+  }
+}
+
+internal proof fn shown_indexes_find_the_shown(search: Search) {
+  claim every index, candidate in search.candidates {
+    if search.shows(candidate) {
+      search.shown_index(index) < search.shown().size
+        and identical(search.shown()[search.shown_index(index)], candidate)
+    }
+  } by {
+    counting.filter_moves_an_item_up(search.candidates, each => search.shows(each), index)
+  }
+}

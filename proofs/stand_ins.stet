@@ -28,7 +28,7 @@ spec fn all_have_families(contenders: [Contender], families: [Size]) -> Bool {
 // Whether each family shows as many of its contenders as it has room for.
 spec fn is_room(room: [Size], contenders: [Contender], families: [Size], search: Search) -> Bool {
   opaque
-  every family, most in room {
+  room.size == families.size and every family, most in room {
     count_in(only_shown(contenders, search), families, family)
       == min(count_in(contenders, families, family), most)
   }
@@ -86,7 +86,7 @@ proof fn firsts_fill_the_room(
 }
 
 // Whether the families are rightly numbered, for candidates that have unique ids.
-spec fn are_families_of(families: [Size], search: Search) -> Bool {
+internal spec fn are_families_of(families: [Size], search: Search) -> Bool {
   opaque
   have_unique_ids(search.candidates)
     and are_family_numbers(families, search.candidates, search.attribute)
@@ -168,9 +168,8 @@ proof fn firsts_stand_in_for_the_shown(
 ) {
   require are_families_of(families, search), is_room(room, contenders, families, search)
   require are_bucketed(contenders, search.criteria, count, search.candidates)
-  require are_in_bucket_order(contenders),
-    all_have_families(contenders, families),
-    room.size == families.size
+  require are_in_bucket_order(contenders)
+  claim all_have_families(contenders, families), room.size == families.size
   claim stand_in_for(
     firsts_of(contenders, families, room),
     only_shown(contenders, search),
