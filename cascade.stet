@@ -11,7 +11,9 @@ import ./criteria
 import ./decisions {
   decide, explains, is_best_to_show, is_judgement, is_picked, judge, judge_unshown,
 }
-import ./families { count_members, find_family, number_families }
+import ./families {
+  count_members, find_family, number_families, size_says_who_is_shown, sizes_say_how_many_are_shown,
+}
 import ./interpretations { Interpretations }
 import ./rules {
   Search, are_one_family, family_of, group_reaches, have_unique_ids, is_lowest_repeated_id, place,
@@ -201,11 +203,72 @@ pub fn rank_capped(
   offset: Size,
   limit: Size,
 ) -> CappedPage fails DuplicateId | ZeroCap {
+  spec search = Search { criteria, candidates, attribute, cap }
+
+  claim terminates
+  claim never panics
+  claim if not have_unique_ids(candidates) {
+    fails DuplicateId(refused) and is_lowest_repeated_id(candidates, refused.id)
+  } else if cap == 0 {
+    fails ZeroCap
+  } else {
+    succeeds
+  }
+
+  // The page has the candidates whose places in the shown list start at the offset.
+  claim if succeeds {
+    result.total == search.shown().size
+      and result.results.size == (result.total - offset).clamp(0, limit)
+  }
+
+  claim if succeeds {
+    every i, shown in result.results {
+      any candidate in candidates { is_capped_result(shown, offset + i, search, candidate) }
+    }
+  }
+
+  // Each pair of neighbors has its true reason.
+  claim if succeeds { result.decisions.size == max(result.results.size - 1, 0) }
+  claim if succeeds {
+    every i, decision in result.decisions {
+      any winner in candidates {
+        any loser in candidates {
+          winner.id == result.results[i].ranked.id
+            and loser.id == result.results[i + 1].ranked.id
+            and explains(decision, criteria, winner, loser)
+        }
+      }
+    }
+  }
+
+  // As in `rank`, only the page's results and those that have tied with one are scored.
+  claim before judge(_, candidate) {
+    search.shows(candidate)
+      and offset <= place(criteria, search.shown(), candidate) < offset + limit
+  }
+
+  claim before buckets.Contender.face(_, faced, level, candidate) {
+    faced == criteria
+      and group_reaches(criteria, level, search.shown(), candidate, offset, offset + limit)
+  }
+
+  claim if succeeds {
+    judge.calls.size == result.results.size
+      and buckets.Contender.face.calls.size == result.scored.sum()
+      and result.scored.size == criteria.size
+  }
+
+  claim never uses Interpretations.new except [judge, buckets.Contender.face]
+  claim never uses Criterion.hit_points except [judge, buckets.Contender.face]
+  claim never uses Criterion.pair_points except [judge, buckets.Contender.face]
+  claim never uses Criterion.score except [judge, buckets.Contender.face]
+
   check_ids(candidates)
   if cap == 0 { fail ZeroCap {} }
 
   families = number_families(candidates, attribute)
   sizes = count_members(families, families.size)
+  proof sizes_say_how_many_are_shown(search, families, sizes)
   total = sizes.sum(size => min(size, cap))
   end = min(offset + limit, total)
   if offset >= end {
@@ -223,7 +286,35 @@ pub fn rank_capped(
     decide(criteria, results[i].ranked, results[i + 1].ranked)
   })
 
+  spec on_page = selection.indexes.map(index => candidates[index])
+  prove every i, shown in results { is_capped_result(shown, offset + i, search, on_page[i]) } by {
+    size_says_who_is_shown(search, families, families[selection.indexes[i]])
+  }
+
+  prove every i, decision in decisions {
+    explains(decision, criteria, on_page[i], on_page[i + 1])
+  } by {
+    rules.shown_places_follow_the_order(search, on_page[i], on_page[i + 1])
+    prove explains(decision, criteria, on_page[i], on_page[i + 1])
+      or explains(decision, criteria, on_page[i + 1], on_page[i])
+  }
+
   CappedPage { results, decisions, scored: selection.scored, total }
+}
+
+// Whether this candidate has this place in the shown list, and the result is what `rank` gives it,
+// with its family's hidden count.
+internal spec fn is_capped_result(
+  shown: CappedResult,
+  at: Int,
+  search: Search,
+  candidate: Candidate,
+) -> Bool {
+  search.shows_in_place(candidate, at)
+    and is_judgement(shown.ranked, search.criteria, candidate)
+    and is_best_to_show(shown.ranked.hits, search.criteria, candidate)
+    and is_picked(shown.ranked.hits, search.criteria, candidate)
+    and shown.hidden == search.hidden_count(candidate)
 }
 
 pub type Visibility =

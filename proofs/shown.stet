@@ -105,3 +105,17 @@ internal proof fn shown_indexes_find_the_shown(search: Search) {
     counting.filter_moves_an_item_up(search.candidates, each => search.shows(each), index)
   }
 }
+
+internal proof fn shown_places_follow_the_order(search: Search, a: Candidate, b: Candidate) {
+  require have_unique_ids(search.candidates), search.shows(a), search.shows(b)
+  require search.candidates.any(each => identical(each, a))
+  require search.candidates.any(each => identical(each, b))
+
+  spec a_place = place(search.criteria, search.shown(), a)
+  spec b_place = place(search.criteria, search.shown(), b)
+
+  claim (a_place < b_place) == beats(search.criteria, a, b), (a_place == b_place) == (a.id == b.id)
+
+  filter_keeps_ids_unique(search.candidates, candidate => search.shows(candidate))
+  places_follow_the_order(search.criteria, search.shown(), a, b)
+}
