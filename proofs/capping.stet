@@ -6,7 +6,7 @@ part of buckets
 // The contenders that are shown, by their indexes among the shown candidates.
 spec fn as_shown(contenders: [Contender], search: Search) -> [Contender] {
   only_shown(contenders, search).map(contender => {
-    Contender { index: search.shown_index(contender.index), bucket: contender.bucket }
+    unscored(search.shown_index(contender.index), contender.bucket)
   })
 }
 

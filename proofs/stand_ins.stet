@@ -52,7 +52,12 @@ spec fn firsts_of(contenders: [Contender], families: [Size], room: [Size]) -> [C
   last = contenders.last() else return []
   earlier = firsts_of(contenders[..contenders.size - 1], families, room)
   if not is_a_first(contenders.size - 1, contenders, families, room) { return earlier }
-  earlier + [Contender { index: last.index, bucket: last.bucket }]
+  earlier + [unscored(last.index, last.bucket)]
+}
+
+// It names every field, since a default counts as ordinary code (see test/strict_caller.sh).
+spec fn unscored(index: Size, bucket: Size) -> Contender {
+  Contender { index, bucket, score: none, kept: none }
 }
 
 proof fn firsts_are_in_order(contenders: [Contender], families: [Size], room: [Size]) {

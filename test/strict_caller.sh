@@ -4,6 +4,7 @@
 #
 # If it says that `rank` may panic, look at the functions that its "Assumed" lines name. An importer
 # doesn't take ordinary code in a claim to return, so say their claims with spec functions instead.
+# A field's default is ordinary code too, so a spec function that builds a record names every field.
 set -e
 
 package=$PWD
@@ -30,8 +31,39 @@ fn pair_text(criteria: [Criterion], a: Candidate, b: Candidate) -> Text {
   "{decision}"
 }
 
+fn capped_text(
+  criteria: [Criterion],
+  candidates: [Candidate],
+  attribute: Str,
+  cap: Size,
+  offset: Size,
+  limit: Size,
+) -> Text {
+  page = cascade.rank_capped(criteria, candidates, attribute, cap, offset, limit) catch refused {
+    return "{refused}"
+  }
+
+  page.decisions.map(decision => "{decision}").join("\n")
+}
+
+fn missing_text(
+  criteria: [Criterion],
+  candidates: [Candidate],
+  attribute: Str,
+  cap: Size,
+  id: Int,
+) -> Text {
+  answer = cascade.explain_capped(criteria, candidates, attribute, cap, id) catch refused {
+    return "{refused}"
+  }
+
+  if answer is :hidden(decision) { "{decision}" } else { "shown" }
+}
+
 fn main() -> u8 {
   (a, b) = (Candidate { id: 1 }, Candidate { id: 2 })
+  Console.print(capped_text([:words], [a, b], "model", cap: 1, offset: 0, limit: 20))
+  Console.print(missing_text([:words], [a, b], "model", cap: 1, id: 2))
   if page_text([:words], [a, b], offset: 0, limit: 20) == pair_text([:words], a, b) { 0 } else { 1 }
 }
 STET
