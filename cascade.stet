@@ -379,15 +379,24 @@ pub fn explain_capped(
   if decision.winner == id { :shown } else { :hidden(decision) }
 }
 
-spec fn is_visibility_of(answer: Visibility, search: Search, asked: Candidate) -> Bool {
+internal spec fn is_visibility_of(answer: Visibility, search: Search, asked: Candidate) -> Bool {
   match answer {
     :shown => search.shows(asked)
-    :hidden(decision) => not search.shows(asked) and any last_shown in search.candidates {
-      are_one_family(search.attribute, last_shown, asked)
-        and search.place_in_family(last_shown) == search.cap - 1
-        and explains(decision, search.criteria, last_shown, asked)
-    }
+    :hidden(decision) => not search.shows(asked)
+      and any winner in search.candidates { is_hidden_by(winner, decision, search, asked) }
   }
+}
+
+// Whether the winner is the last shown member of the loser's family, and this is why it wins.
+internal spec fn is_hidden_by(
+  winner: Candidate,
+  decision: Decision,
+  search: Search,
+  loser: Candidate,
+) -> Bool {
+  are_one_family(search.attribute, winner, loser)
+    and search.place_in_family(winner) == search.cap - 1
+    and explains(decision, search.criteria, winner, loser)
 }
 
 spec fn is_in_family_of(id: Int, search: Search, candidate: Candidate) -> Bool {

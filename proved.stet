@@ -1,12 +1,15 @@
 // The promises in README.md that span several calls, or that say what harm can't happen. This file
 // is only here for its proofs, and the package's users can't import it.
 
-part proofs/proved
+part proved_capped, proofs/proved, proofs/proved_capped
 
-import ./cascade { Candidate, Criterion, Decision, Difference, Hit, Ranked, explain, rank }
+import ./cascade {
+  Candidate, CappedResult, Criterion, Decision, Difference, Hit, Ranked, Visibility, explain,
+  explain_capped, is_capped_result, is_hidden_by, is_visibility_of, rank, rank_capped,
+}
 import ./criteria { is_interpretation }
 import ./decisions { explains, is_judgement, is_picked }
-import ./rules { are_same_candidates, beats, best_score, place, ties, wins_on }
+import ./rules { Search, are_same_candidates, beats, best_score, place, ties, wins_on }
 
 // Any page is the same part of the full ranking, even if the candidates come in another order.
 pub fn page_is_part_of_the_whole(

@@ -119,3 +119,88 @@ internal proof fn shown_places_follow_the_order(search: Search, a: Candidate, b:
   filter_keeps_ids_unique(search.candidates, candidate => search.shows(candidate))
   places_follow_the_order(search.criteria, search.shown(), a, b)
 }
+
+// The order of the candidates and of their hits changes nothing about who's shown.
+
+internal spec fn fare_alike(a: Search, x: Candidate, b: Search, y: Candidate) -> Bool {
+  a.place_in_family(x) == b.place_in_family(y)
+    and a.hidden_count(x) == b.hidden_count(y)
+    and place(a.criteria, a.shown(), x) == place(b.criteria, b.shown(), y)
+}
+
+spec fn ask_the_same(a: Search, b: Search) -> Bool {
+  identical(a.criteria, b.criteria) and a.attribute == b.attribute and a.cap == b.cap
+}
+
+internal proof fn shuffled_candidates_fare_alike(a: Search, b: Search) {
+  require ask_the_same(a, b), is_permutation(b.candidates, a.candidates)
+  claim a.shown().size == b.shown().size
+  claim every candidate in a.candidates { fare_alike(a, candidate, b, candidate) }
+
+  prove every candidate: Candidate { a.place_in_family(candidate) == b.place_in_family(candidate) }
+
+  filter_same(b.candidates, each => a.shows(each), each => b.shows(each))
+  permutation_filter(b.candidates, a.candidates, each => a.shows(each))
+  prove every candidate in a.candidates {
+    a.hidden_count(candidate) == b.hidden_count(candidate)
+  } by {
+    count_same(
+      family_of(b.candidates, b.attribute, candidate),
+      each => not a.shows(each),
+      each => not b.shows(each),
+    )
+  }
+}
+
+proof fn same_candidates_compare_alike(a: Search, b: Search, at: Int) {
+  require ask_the_same(a, b),
+    are_same_candidates(a.candidates, b.candidates),
+    0 <= at < a.candidates.size
+
+  spec x = a.candidates[at]
+  spec y = b.candidates[at]
+
+  claim every i, other in a.candidates {
+    beats(a.criteria, other, x) == beats(b.criteria, b.candidates[i], y)
+      and are_one_family(a.attribute, other, x) == are_one_family(b.attribute, b.candidates[i], y)
+  } by {
+    same_candidate_has_same_scores(a.criteria, x, y)
+    same_candidate_has_same_scores(a.criteria, other, b.candidates[i])
+  }
+}
+
+internal proof fn same_candidates_fare_alike(a: Search, b: Search) {
+  require ask_the_same(a, b), are_same_candidates(a.candidates, b.candidates)
+  claim a.shown().size == b.shown().size
+  claim every i, candidate in a.candidates { fare_alike(a, candidate, b, b.candidates[i]) }
+
+  (xs, ys) = (a.candidates, b.candidates)
+  prove every i, x in xs { a.place_in_family(x) == b.place_in_family(ys[i]) } by {
+    same_candidates_compare_alike(a, b, i)
+    y = ys[i]
+    counting.matching_items_count_alike(
+      xs,
+      other => are_one_family(a.attribute, other, x) and beats(a.criteria, other, x),
+      ys,
+      other => are_one_family(b.attribute, other, y) and beats(b.criteria, other, y),
+    )
+  }
+
+  counting.matching_items_count_alike(xs, each => a.shows(each), ys, each => b.shows(each))
+  prove every i, x in xs { fare_alike(a, x, b, ys[i]) } by {
+    same_candidates_compare_alike(a, b, i)
+    y = ys[i]
+    counting.matching_items_count_alike(
+      xs,
+      other => are_one_family(a.attribute, other, x) and not a.shows(other),
+      ys,
+      other => are_one_family(b.attribute, other, y) and not b.shows(other),
+    )
+    counting.matching_items_count_alike(
+      xs,
+      other => a.shows(other) and beats(a.criteria, other, x),
+      ys,
+      other => b.shows(other) and beats(b.criteria, other, y),
+    )
+  }
+}
