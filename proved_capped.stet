@@ -86,3 +86,63 @@ pub fn input_order_changes_no_answer(
   proof one_id_has_one_answer(search, Search { ..search, candidates: shuffled }, id, a, b)
   a == b
 }
+
+// No product vanishes and none goes over the cap. A shopper who reads every page sees as many of
+// any family as the cap allows, and never misses a better member than one that they see.
+pub fn each_family_shows_its_best(
+  criteria: [Criterion],
+  candidates: [Candidate],
+  attribute: Str,
+  cap: Size,
+  member: Candidate,
+) -> List<CappedResult> {
+  spec family = rules.family_of(candidates, attribute, member)
+
+  claim if succeeds {
+    family.count(each => is_listed(each.id, result)) == min(family.size, cap)
+  }
+
+  claim if succeeds {
+    every seen in family {
+      every missed in family {
+        if is_listed(seen.id, result) and not is_listed(missed.id, result) {
+          beats(criteria, seen, missed)
+        }
+      }
+    }
+  }
+
+  whole = rank_capped(criteria, candidates, attribute, cap, 0, candidates.size).results
+  spec search = Search { criteria, candidates, attribute, cap }
+  proof just_the_shown_are_listed(search, whole)
+  proof rules.a_family_fills_its_cap(search, member)
+  prove every seen in family {
+    every missed in family {
+      if search.shows(seen) and not search.shows(missed) { beats(criteria, seen, missed) }
+    }
+  } by {
+    rules.family_places_follow_the_order(search, seen, missed)
+  }
+
+  whole
+}
+
+// A seller is told that a candidate is shown just if a shopper can find it on some page.
+pub fn the_answer_agrees_with_the_pages(
+  criteria: [Criterion],
+  candidates: [Candidate],
+  attribute: Str,
+  cap: Size,
+  id: Int,
+) -> ProofOnly<Bool> {
+  claim if succeeds { result }
+
+  whole = rank_capped(criteria, candidates, attribute, cap, 0, candidates.size).results
+  answer = explain_capped(criteria, candidates, attribute, cap, id)
+  proof just_the_shown_are_listed(Search { criteria, candidates, attribute, cap }, whole)
+  proof_only((answer is :shown) == is_listed(id, whole))
+}
+
+spec fn is_listed(id: Int, results: [CappedResult]) -> Bool {
+  any shown in results { shown.ranked.id == id }
+}

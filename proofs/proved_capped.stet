@@ -114,3 +114,28 @@ proof fn same_candidates_have_one_decision(
   rules.same_candidate_has_same_scores(criteria, winner, same_winner)
   rules.same_candidate_has_same_scores(criteria, loser, same_loser)
 }
+
+proof fn just_the_shown_are_listed(search: Search, whole: [CappedResult]) {
+  require rules.have_unique_ids(search.candidates), whole.size == search.shown().size
+  require every i, shown in whole {
+    any candidate in search.candidates {
+      shown.ranked.id == candidate.id and search.shows_in_place(candidate, i)
+    }
+  }
+
+  claim every candidate in search.candidates {
+    is_listed(candidate.id, whole) == search.shows(candidate)
+  } by {
+    if search.shows(candidate) {
+      rules.place_is_in_range(search.criteria, search.shown(), candidate)
+      at = place(search.criteria, search.shown(), candidate)
+      prove every other in search.candidates {
+        if search.shows_in_place(other, at) { other.id == candidate.id }
+      } by {
+        rules.shown_places_follow_the_order(search, other, candidate)
+      }
+
+      prove whole[at].ranked.id == candidate.id
+    }
+  }
+}
