@@ -147,8 +147,8 @@ Closeness looks at every pair of hits that are within its reach, so a long reach
 
 ## What's proved
 formulas.stet restates the table of criteria without calling the code, and rules.stet defines the right ranking from it, by listing every choice of hits. For any input:
-- A call ends, and doesn't panic. It fails exactly when an id is repeated, and names the lowest such id.
-- A page is exactly its part of the full ranking, with the same scores and hits. The full ranking has each candidate once.
+- Every call ends, and doesn't panic. `rank` and `explain` fail exactly when an id is repeated, and name the lowest such id.
+- A page from `rank` is exactly its part of the full ranking, with the same scores and hits. The full ranking has each candidate once.
 - Each criterion's formula and direction are the ones in the table above.
 - Once a criterion decides a pair, no later one changes that decision.
 - All of a result's scores come from the hits that it shows, one for each word that was found, and no other choice of hits would do better on the criteria in their order.
@@ -158,14 +158,22 @@ formulas.stet restates the table of criteria without calling the code, and rules
 - `rank` scores a candidate on a criterion only if it's on the page, or has tied with one of the page's results on every earlier criterion. `scored` has a count for each criterion, and they add up to the number of scorings that it took to find the page. Each result is then scored once more, to choose its hits.
 - A decision's sentence has no line break or other control character. Two different texts are never written alike: changing either text, or the attribute's name, changes the sentence.
 
+rules.stet defines families and the shown list too. For `rank_capped` and `explain_capped`, on any input:
+- They refuse just what Variants says, in that order.
+- A page is exactly its part of the shown list. Its results' scores and hits, and its decisions, meet the same rules as `rank`'s. Its `total` and each `hidden` count are right.
+- Across all pages, each family shows its best members, as many as the cap allows.
+- A page scores a candidate on a criterion only if it's one of the results, or has tied with one on every earlier criterion. The counts in `scored` add up as they do for `rank`.
+- `explain_capped` says `:shown` just if the id is on some page, and otherwise gives the true decision against the family's last shown member. It scores only that family.
+- The order of the candidates, of a word's hits and of the attributes changes no result, hidden count, total, decision or answer.
+
 In case the table itself is wrong, proved.stet also shows who wins some plain contests on one criterion. The cheaper product wins on the lowest price and the dearer on the highest, and one with no price loses on both. A product with every word beats one that lacks any. For a one-word query with one hit, the right spelling beats a typo, and the first listed field beats any other. For two words with one hit each, a phrase beats any other arrangement if the reach isn't 0.
 
 The proofs assume that memory doesn't run out, and that Stet's own library does what it claims. They start from the hits that you supply, so they can't tell whether those are right.
 
 These are only tested:
 - The rest of the wording of each reason and of a refusal, by examples, and which escape each character gets, against a model.
-- How `scored` is split among the criteria, and that finding the page scores nobody twice on one, against a separate slow model. The same model checks whole pages.
-- That it copes with a million candidates or hits, in test/large.stet. That prints its times, and sets no limit on them.
+- How `scored` is split among the criteria, and that finding the page scores nobody twice on one, against a separate slow model. The same model checks whole pages, with and without a cap.
+- That it copes with a million candidates or hits, in test/large.stet and test/large_capped.stet. They print their times, and set no limit on them.
 - That a long reach doesn't multiply the memory of a search with many tied candidates, in test/memory.stet.
 
 The two limits of 2^31 are checked in your code, where it builds a `Candidate` or a `:field_importance`. Unless the compiler can prove them there, that's a check at run time, which panics if it fails. So a program that says `must not panic` or `must only panic explicitly` has to test the size of such a list first. test/strict_caller.sh checks that a program which says `must not panic` and `must terminate` can add the package and call it.
