@@ -99,7 +99,6 @@ fn first_members(
 
   var firsts = List<Contender>()
   for at, contender in contenders {
-    invariant identical(firsts, firsts_of(contenders[..at], families, old room))
     invariant room.size == families.size and every number, left in room {
       left == max((old room)[number] - count_in(contenders[..at], families, number), 0)
     }

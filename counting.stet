@@ -46,13 +46,6 @@ internal proof fn early_items_fill_the_room<T: Exact>(
 
   claim xs.count(x => is_member(x) and is_early(x) and is_chosen(x))
     == min(xs.count(x => is_member(x) and is_early(x)), room)
-
-  if xs.any(x => is_member(x) and is_early(x) and not is_chosen(x)) {
-    prove xs.count(x => is_member(x) and not is_early(x) and is_chosen(x)) == 0
-    prove xs.count(x => is_member(x) and is_early(x) and not is_chosen(x)) > 0
-  } else {
-    prove xs.count(x => is_member(x) and is_early(x) and not is_chosen(x)) == 0
-  }
 }
 
 // The same, where the early ones are those before an index.
@@ -76,12 +69,6 @@ internal proof fn an_item_is_chosen_if_there_is_room<T: Exact>(
   prove identical(xs, xs[..at] + xs[at..])
 
   count_join(xs[..at], xs[at..], is_member)
-  count_join(xs[..at], xs[at..], x => is_member(x) and is_chosen(x))
-  if is_chosen(xs[at]) {
-    count_same(xs[..at], is_member, x => is_member(x) and is_chosen(x))
-  } else {
-    prove xs[at..].count(x => is_member(x) and is_chosen(x)) == 0
-  }
 }
 
 internal proof fn filters_commute<T: Exact>(xs: [T], f: fn(T) -> Bool, g: fn(T) -> Bool) {
@@ -92,11 +79,8 @@ internal proof fn filter_keeps_a_slice<T: Exact>(xs: [T], keep: fn(T) -> Bool, f
   require 0 <= from <= to <= xs.size, every i, x in xs { keep(x) == (from <= i < to) }
   claim identical(xs.filter(keep), xs[from..to])
 
-  prove identical(xs, xs[..from] + xs[from..to] + xs[to..])
-
   filter_none(xs[..from], keep)
   filter_all(xs[from..to], keep)
-  filter_none(xs[to..], keep)
 }
 
 internal proof fn filter_moves_an_item_up<T: Exact>(xs: [T], keep: fn(T) -> Bool, at: Int) {

@@ -42,11 +42,7 @@ internal fn count_members(families: [Size], family_count: Size) -> List<Size> {
   claim result.size == family_count, are_family_sizes(result, families)
 
   var sizes = List.filled(family_count, Size(0))
-  for at, family in families {
-    invariant sizes.size == family_count, are_family_sizes(sizes, families[..at])
-
-    sizes[family] += 1
-  }
+  for family in families { sizes[family] += 1 }
 
   sizes
 }

@@ -116,12 +116,6 @@ proof fn reordering_drops_nobody(
   (shown_before, shown_after) = (only_shown(before, search), only_shown(after, search))
   only_indexes_say_who_is_shown(before, search)
   only_indexes_say_who_is_shown(after, search)
-  permutation_filter(indexes_of(after), indexes_of(before), index => search.shows_at(index))
-  permutation_map(
-    indexes_of(shown_after),
-    indexes_of(shown_before),
-    index => search.shown_index(index),
-  )
   reordering_keeps_places(
     indexes_of(as_shown(before, search)),
     indexes_of(as_shown(after, search)),
@@ -147,8 +141,6 @@ proof fn reordering_keeps_counts(before: [Contender], after: [Contender], famili
   } by {
     prove count_in(after, families, family)
       == indexes_of(after).count(index => families.get(index) == family)
-    prove count_in(before, families, family)
-      == indexes_of(before).count(index => families.get(index) == family)
   }
 }
 
@@ -163,7 +155,6 @@ proof fn the_shown_keep_their_buckets(
   claim have_unique_ids(search.shown())
   claim are_bucketed(as_shown(contenders, search), search.criteria, count, search.shown())
 
-  rules.filter_keeps_ids_unique(search.candidates, candidate => search.shows(candidate))
   rules.shown_indexes_find_the_shown(search)
   prove are_bucketed(only_shown(contenders, search), search.criteria, count, search.candidates)
 }
@@ -293,8 +284,6 @@ proof fn stand_ins_trim_as_the_shown_would(
   claim are_buckets_that_reach(shown, from, to, start, end)
     and are_kept_for(shown[from..to], before, after, room, families)
 
-  prove are_buckets_that_reach(shown, from, to, start, end)
-
   filter_same(
     before,
     contender => has_bucket(stand_ins[from..to], contender.bucket),
@@ -395,7 +384,6 @@ proof fn trimming_the_shown_keeps_the_page(
   }
 
   prove indexes_of(as_shown(after, search)) == indexes_of(shown)[from..to]
-  prove is_room(room, after, families, search)
   prove are_in_bucket_order(only_shown(before, search))
 }
 

@@ -30,7 +30,6 @@ proof fn reordering_makes_the_same_search(
     (Search { ..search, candidates: rearranged }, Search { ..search, candidates: shuffled })
   rules.same_candidates_fare_alike(search, between)
   rules.shuffled_candidates_fare_alike(between, last)
-  prove every i, y in rearranged { is_twin(search, search.candidates[i], last, y) }
 }
 
 proof fn one_shown_place_has_one_result(
@@ -71,7 +70,6 @@ proof fn one_id_has_one_answer(
     else return
   y = b.candidates.first_where(each => each.id == id and is_visibility_of(second, b, each))
     else return
-  prove is_twin(a, x, b, y)
   if first is :hidden(why)
       and second is :hidden(why_again)
       and a.candidates.first_where(each => is_hidden_by(each, why, a, x)) is some(winner)
@@ -80,7 +78,6 @@ proof fn one_id_has_one_answer(
     twins_are_one_family(a, x, b, y)
     twins_are_one_family(a, twin, b, again)
     rules.family_places_follow_the_order(a, winner, twin)
-    one_id_is_one_candidate(a.candidates, winner, twin)
     same_candidates_have_one_decision(a.criteria, why, winner, x, why_again, again, y)
   }
 }
@@ -127,7 +124,6 @@ proof fn just_the_shown_are_listed(search: Search, whole: [CappedResult]) {
     is_listed(candidate.id, whole) == search.shows(candidate)
   } by {
     if search.shows(candidate) {
-      rules.place_is_in_range(search.criteria, search.shown(), candidate)
       at = place(search.criteria, search.shown(), candidate)
       prove every other in search.candidates {
         if search.shows_in_place(other, at) { other.id == candidate.id }

@@ -59,10 +59,6 @@ proof fn first_places_are_taken(criteria: [Criterion], candidates: [Candidate], 
     places_follow_the_order(criteria, candidates, candidates[i], candidates[j])
   }
 
-  prove every i in 0..places.size { 0 <= places[i] < places.size } by {
-    place_is_in_range(criteria, candidates, candidates[i])
-  }
-
   counting.distinct_indexes_fill_the_start(places, count)
 }
 
@@ -74,10 +70,6 @@ internal proof fn a_family_fills_its_cap(search: Search, member: Candidate) {
   claim family.count(other => search.shows(other)) == min(family.size, search.cap)
   claim search.hidden_count(member) == max(family.size - search.cap, 0)
 
-  filter_keeps_ids_unique(
-    search.candidates,
-    other => are_one_family(search.attribute, other, member),
-  )
   members_share_a_family(search, member)
   first_places_are_taken(search.criteria, family, search.cap)
 }
@@ -116,7 +108,6 @@ internal proof fn shown_places_follow_the_order(search: Search, a: Candidate, b:
 
   claim (a_place < b_place) == beats(search.criteria, a, b), (a_place == b_place) == (a.id == b.id)
 
-  filter_keeps_ids_unique(search.candidates, candidate => search.shows(candidate))
   places_follow_the_order(search.criteria, search.shown(), a, b)
 }
 

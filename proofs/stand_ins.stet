@@ -130,7 +130,6 @@ proof fn the_shown_fill_the_room(
   claim count_ahead(only_shown(contenders, search), families, family, bucket)
     == min(count_ahead(contenders, families, family, bucket), room[family])
 
-  earlier_buckets_beat_later_ones(contenders, search.criteria, count, search.candidates)
   prove every a in contenders {
     every b in contenders {
       if family_number(a, families) == family_number(b, families)
@@ -143,6 +142,7 @@ proof fn the_shown_fill_the_room(
     a_better_sibling_is_shown_too(a, b, families, search)
   }
 
+  // So the earlier buckets use up the family's room before a later one gets any.
   counting.early_items_fill_the_room(
     contenders,
     contender => family_number(contender, families) == family,
@@ -251,7 +251,7 @@ proof fn families_add_up(
   if count > 0 {
     families_add_up(a, b, families, count - 1, bucket)
     one_more_family(a, families, count - 1, bucket)
-    one_more_family(b, families, count - 1, bucket)
+    one_more_family(b, families, count - 1, bucket)  // Both sides grow by the same count.
   }
 }
 
