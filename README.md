@@ -141,7 +141,7 @@ A criterion is only worked out for the tied groups that reach the page, and a ca
 
 Only the page's own results pay for choosing which hits to show, and `explain` doesn't. For that text it adds up to 0.4 seconds.
 
-A capped page also works out a criterion only for the groups that its results are in, however deep the page is. By price and then stars, test/large_capped.stet finds one in the middle of a million candidates in about 0.2 seconds. `explain_capped` checks every id, and then copies and scores just one family. Among that million, it takes under 0.1 seconds for a family of 20, and about 0.4 if they're all one family.
+A capped page also works out a criterion only for the groups that its results are in, however deep the page is. By price and then stars, test/large_capped.stet finds one in the middle of a million candidates in under 0.2 seconds. `explain_capped` checks every id, and then copies and scores just one family. Among that million, it takes under 0.1 seconds for a family of 20, and under 0.4 if they're all one family.
 
 Closeness looks at every pair of hits that are within its reach, so a long reach costs more where hits are dense. At a reach of 255, that text takes 2 seconds and 0.5 GB. If it's one word over and over, and the query is that word ten times, it takes 10 seconds and 4 GB.
 
