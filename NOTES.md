@@ -1,7 +1,7 @@
 # Notes
 
 ## Open questions about the spec
-None.
+- Should match position count a hit that an earlier criterion has ruled out? Its ticket says that a word's earliest place counts, but rule 2 says that a result is judged on one choice of hits. Rule 2 is kept, so it's the earliest place among the choices that the earlier criteria left. For "socks" in "sacks and socks", typos and then match position give 0 typos and position 2, and not position 0.
 
 ## Rules that must always hold
 1. A later criterion never overturns an earlier one.
@@ -28,6 +28,7 @@ None.
 - A page with a limit of 0, or an offset past the last candidate, is empty and isn't an error.
 - A repeated id is refused whichever page is asked for, even an empty one.
 - A field that's listed twice in `:field_importance` earns the points of its first place.
+- Match position chooses only the first matched word's hit. If that word is at the same earliest position in several fields, a later criterion chooses among them.
 - A criterion that's printed by itself escapes its attribute's name, just as it does in a sentence.
 - If several choices of hits tie on every criterion, and then on typos and on closeness at a reach of 8, the same one is always shown.
 - A family's attribute is looked up by its exact name, and the empty name is a name like any other.
