@@ -41,13 +41,14 @@ fn expected_sentence(criterion: Criterion) -> Str {
     :field_importance(_) => "1 beats 2 on field importance: 6 against 2"
     :highest(_) => "1 beats 2 on highest price: 900 against -50"
     :lowest(_) => "2 beats 1 on lowest price: -50 against 900"
+    :match_position => "1 beats 2 on match position: 0 against 3"
   }
 }
 
 test "each criterion's sentence has its name, its direction and the winner's score first" {
   exact = priced(1, 900, [[at(0)], [at(1)], [at(2)]])
   loose =
-    priced(2, -50, [[Hit { field: 1, position: 0, typos: 4 }], [], [Hit { field: 1, position: 4 }]])
+    priced(2, -50, [[Hit { field: 1, position: 3, typos: 4 }], [], [Hit { field: 1, position: 7 }]])
   criteria: List<Criterion> = [
     :words,
     :typos,
@@ -55,6 +56,7 @@ test "each criterion's sentence has its name, its direction and the winner's sco
     :field_importance([0, 1]),
     :highest("price"),
     :lowest("price"),
+    :match_position,
   ]
 
   for criterion in criteria {

@@ -44,6 +44,8 @@ pub type Criterion =
   | highest(Text)
   // The named attribute is lower.
   | lowest(Text)
+  // The chosen hit of the first word that was found is nearer the start of its field.
+  | match_position
 
 Criterion is Shown {
   fn text(self) -> Text {
@@ -58,6 +60,7 @@ Criterion is Shown {
       :field_importance(_) => "field importance"
       :highest(name) => "highest {escaped(name)}"
       :lowest(name) => "lowest {escaped(name)}"
+      :match_position => "match position"
     }
   }
 }
@@ -65,13 +68,14 @@ Criterion is Shown {
 // Whether a candidate's score can differ from one choice of its hits to another.
 internal fn Criterion.depends_on_choice(self) -> Bool {
   match self {
-    :typos | :closeness(_) | :field_importance(_) => true
+    :typos | :closeness(_) | :field_importance(_) | :match_position => true
     :words | :highest(_) | :lowest(_) => false
   }
 }
 
-// The points that a hit earns by itself. More is always better, so a typo takes one away.
-internal fn Criterion.hit_points(self, hit: Hit) -> Int {
+// The points that a hit earns by itself. More is always better, so a typo takes one away, and so
+// does each position before the first matched word.
+internal fn Criterion.hit_points(self, hit: Hit, is_first_word: Bool) -> Int {
   match self {
     :typos => -Int(hit.typos)
     :field_importance(fields) => if fields.find(hit.field) is some(at) {
@@ -79,6 +83,7 @@ internal fn Criterion.hit_points(self, hit: Hit) -> Int {
     } else {
       0
     }
+    :match_position => if is_first_word { -Int(hit.position) } else { 0 }
     :words | :closeness(_) | :highest(_) | :lowest(_) => 0
   }
 }
@@ -104,14 +109,15 @@ internal fn Criterion.points(self, hits: [Hit]) -> Int {
     invariant total == @exact_points(hits[..at])
 
     proof points_add_up(self, hits, at)  // Each formula is a sum over hits or over pairs.
-    total += @hit_points(hit)
+    total += @hit_points(hit, is_first_word: at == 0)
     if at > 0 { total += @pair_points(hits[at - 1], hit) }
   }
 
   total
 }
 
-// The score of a candidate whose chosen hits earn these points. It's none for a missing attribute.
+// The score of a candidate whose chosen hits earn these points. It's none for a missing attribute,
+// and for the match position of a candidate with no hits.
 internal fn Criterion.score(self, candidate: Candidate, points: Int) -> Value? {
   require points > Int.min_value()
   claim never panics
@@ -122,17 +128,19 @@ internal fn Criterion.score(self, candidate: Candidate, points: Int) -> Value? {
     :typos => :number(-points)
     :closeness(_) | :field_importance(_) => :number(points)
     :highest(name) | :lowest(name) => try candidate.attributes.get(name)
+    :match_position if candidate.hits.all(hits => hits.is_empty()) => none
+    :match_position => :number(-points)
   }
 }
 
 // Whether score a is better than score b. In either direction, numbers come before texts and a
-// missing attribute comes last, so that a product with no price is never shown as the cheapest.
+// missing score comes last, so that a product with no price is never shown as the cheapest.
 internal fn Criterion.prefers(self, a: Value?, b: Value?) -> Bool {
   claim result == @puts_first(a, b)
 
   first = a else return false
   second = b else return true
-  is_ascending = self is :typos | :lowest(_)
+  is_ascending = self is :typos | :lowest(_) | :match_position
   match (first, second) {
     (:number(x), :number(y)) => if is_ascending { x < y } else { x > y }
     (:text(x), :text(y)) => if is_ascending { x < y } else { x > y }

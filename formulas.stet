@@ -41,17 +41,19 @@ spec fn importance_of(hit: Hit, fields: [u32]) -> Int {
   fields[at..].size
 }
 
-// The points that an interpretation earns. More is always better, so each typo takes one away.
+// The points that an interpretation earns. More is always better, so each typo takes one away, and
+// so does each position before the first matched word.
 internal spec fn Criterion.exact_points(self, hits: [Hit]) -> Int {
   opaque
 
-  claim -255 * hits.size <= result <= longest_list * hits.size
+  claim -255 * hits.size - u32.max_value() <= result <= longest_list * hits.size
   claim if hits.size == 0 or self is :words | :highest(_) | :lowest(_) { result == 0 }
 
   match self {
     :typos => -hits.sum(hit => Int(hit.typos))
     :closeness(reach) => total_closeness(hits, reach)
     :field_importance(fields) => hits.sum(hit => importance_of(hit, fields))
+    :match_position => if hits.first() is some(hit) { -Int(hit.position) } else { 0 }
     :words | :highest(_) | :lowest(_) => 0
   }
 }
@@ -74,6 +76,7 @@ internal spec fn Criterion.exact_score(self, candidate: Candidate, points: Int) 
     :typos => :number(-points)
     :closeness(_) | :field_importance(_) => :number(points)
     :highest(name) | :lowest(name) => candidate.attributes.get(name)
+    :match_position => if found_words(candidate.hits).size > 0 { :number(-points) } else { none }
   }
 }
 
@@ -82,11 +85,11 @@ internal spec fn Criterion.puts_first(self, a: Value?, b: Value?) -> Bool {
   if kind_of(a) != kind_of(b) { return kind_of(a) < kind_of(b) }
   match self {
     :words | :closeness(_) | :field_importance(_) | :highest(_) => is_less(b, a)
-    :typos | :lowest(_) => is_less(a, b)
+    :typos | :lowest(_) | :match_position => is_less(a, b)
   }
 }
 
-// In both directions, numbers come before texts, and a missing attribute comes last.
+// In both directions, numbers come before texts, and a missing score comes last.
 spec fn kind_of(score: Value?) -> Int {
   match score {
     some(:number(_)) => 0

@@ -245,7 +245,7 @@ fn Node.narrow(edit self, previous: [Node], criterion: Criterion, hub_points: In
   @leaves_hub = @leaves_hub and hub_points == best
   @links.retain(from => previous[from].points_on_to(hit, criterion) == best)
   @links.shrink_to_fit()  // Most links are dropped, and all the tied candidates are held at once.
-  @points = best + criterion.hit_points(hit)
+  @points = best + criterion.hit_points(hit, is_first_word: previous.is_empty())
 }
 
 fn Node.points_on_to(self, next: Hit, criterion: Criterion) -> Int {

@@ -20,6 +20,7 @@ pub fn score(criterion: Criterion, candidate: Candidate, hits: [Hit]) -> Value? 
     :closeness(reach) => :number(closeness(hits, reach))
     :field_importance(fields) => :number(hits.sum(hit => importance(hit, fields)))
     :highest(name) | :lowest(name) => try candidate.attributes.get(name)
+    :match_position => :number((try hits.first()).position)
   }
 }
 
@@ -62,7 +63,7 @@ pub fn is_ahead(criteria: [Criterion], a: [Value?], b: [Value?]) -> Bool {
       else => panic("two scores that differ, and are of one kind, are both present")
     }
 
-    return is_less == (criterion is :typos | :lowest(_))
+    return is_less == (criterion is :typos | :lowest(_) | :match_position)
   }
 
   false

@@ -10,13 +10,14 @@ pub fn criteria(edit rng: Rng) -> List<Criterion> {
 }
 
 fn criterion(edit rng: Rng) -> Criterion {
-  match rng.below(8) {
+  match rng.below(9) {
     0 => :words
     1 | 2 => :typos
     3 | 4 => :closeness(small_or_any_byte(edit rng, small: 6))
     5 => :field_importance(List.filled_by(rng.below(8), _ => field(edit rng, fields.size)))
     6 => :highest(attribute_name(edit rng))
-    else => :lowest(attribute_name(edit rng))
+    7 => :lowest(attribute_name(edit rng))
+    else => :match_position
   }
 }
 
@@ -114,5 +115,6 @@ test "the samples have long reaches, many fields and uneven numbers of words" {
 
   drawn = List.filled_by(200, _ => criterion(edit rng))
   expect drawn.has(:closeness(0)) and drawn.has(:closeness(255))
+  expect drawn.has(:match_position)
   expect drawn.any(one => one is :closeness(reach) and 8 < reach < 255)
 }

@@ -216,7 +216,7 @@ spec fn is_node_narrowed(
   criterion: Criterion,
   hub_points: Int,
 ) -> Bool {
-  best = after.points - criterion.hit_points(before.hit)
+  best = after.points - criterion.hit_points(before.hit, is_first_word: previous.size == 0)
   after.hit == before.hit
     and is_connected_node(after, previous.size)
     and (if before.leaves_hub { hub_points <= best })
@@ -249,7 +249,8 @@ spec fn is_step_narrowed(
 ) -> Bool {
   require 0 <= from < previous.size
 
-  points = points_via(previous[from], node.hit, criterion) + criterion.hit_points(node.hit)
+  points = points_via(previous[from], node.hit, criterion)
+    + criterion.hit_points(node.hit, is_first_word: false)
   was_kept = can_step(old_previous, from, old_node)
   (if was_kept { points <= node.points })
     and can_step(previous, from, node) == (was_kept and points == node.points)
@@ -306,7 +307,9 @@ spec fn is_narrowing(
       points == 0
     } else {
       (every word in 0..count { have_same_hits(before[word], after[word]) })
-        and (every node in after[0] { node.points == criterion.hit_points(node.hit) })
+        and (every node in after[0] {
+          node.points == criterion.hit_points(node.hit, is_first_word: true)
+        })
         and (every word in 1..count {
           are_steps_narrowed(
             before[word - 1],
