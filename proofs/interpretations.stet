@@ -410,10 +410,12 @@ proof fn narrowing_keeps_best_choices(
 
 // No sum of points overflows, since each word adds a limited number.
 
-// Whether these points are no more, and no fewer, than this many words can earn.
+// Whether these points are no more, and no fewer, than this many words can earn. Each word can lose
+// points for its typos, but only the first for its position.
 spec fn are_points_within(column: [Node], hub_points: Int, words: Int) -> Bool {
-  -255 * words <= hub_points <= longest_list * words
-    and every node in column { -255 * words <= node.points <= longest_list * words }
+  fewest = -255 * words - u32.max_value()
+  fewest <= hub_points <= longest_list * words
+    and every node in column { fewest <= node.points <= longest_list * words }
 }
 
 proof fn points_grow_by_one_word(
@@ -425,6 +427,7 @@ proof fn points_grow_by_one_word(
   points_after: Int,
   words: Int,
 ) {
+  require previous.size > 0
   require are_points_within(previous, points_before, words), column.any(node => node.enters_hub)
   require is_hub_narrowed(old_column, column, points_after)
   require every i, node in column {
