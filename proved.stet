@@ -7,7 +7,7 @@ import ./cascade {
   Candidate, CappedResult, Criterion, Decision, Difference, Hit, Ranked, Visibility, explain,
   explain_capped, is_capped_result, is_hidden_by, is_visibility_of, rank, rank_capped,
 }
-import ./criteria { is_interpretation }
+import ./criteria { found_words, is_interpretation }
 import ./decisions { explains, is_judgement, is_picked }
 import ./rules { Search, are_same_candidates, beats, best_score, place, ties, wins_on }
 
@@ -236,9 +236,67 @@ pub fn the_first_field_beats_the_rest(fields: List<u32>, first: Hit, other: Hit)
   wins(:field_importance(fields), [first], [other])
 }
 
+// For a query of one word, the earlier hit wins, whatever the fields and the typos.
+pub fn the_earlier_hit_wins(early: Hit, late: Hit) -> Bool {
+  proved require early.position < late.position
+  claim succeeds and result
+
+  wins(:match_position, [early], [late])
+}
+
+// A product with no hits never wins on match position, wherever that is among the criteria.
+pub fn no_hits_never_win_on_position(
+  criteria: [Criterion],
+  lacks: Candidate,
+  other: Candidate,
+) -> Bool {
+  proved require lacks.hits.all(word => word.size == 0)
+  claim if succeeds { result }
+
+  decision = explain(criteria, lacks, other)
+  :better_score(difference) = decision.reason else return true
+  difference.criterion is not :match_position or decision.winner == other.id
+}
+
+// On match position, a product with any hit at all beats one with none.
+pub fn any_position_beats_no_hits(has: Candidate, lacks: Candidate) -> Bool {
+  proved require has.hits.any(word => word.size > 0), lacks.hits.all(word => word.size == 0)
+  claim if succeeds { result }
+
+  explain([:match_position], lacks, has).winner == has.id
+}
+
+// If match position comes first, the score is the earliest place of the first word that was found.
+pub proof fn the_first_found_words_earliest_place_counts(
+  criteria: [Criterion],
+  candidate: Candidate,
+  word: Size,
+  earliest: Hit,
+) {
+  require criteria.first() is some(:match_position)
+  require word < candidate.hits.size, every earlier in candidate.hits[..word] { earlier.size == 0 }
+  require candidate.hits[word].has(earliest)
+  require every hit in candidate.hits[word] { earliest.position <= hit.position }
+  claim best_score(criteria, 0, candidate) == :number(earliest.position)
+
+  words = found_words(candidate.hits)
+  prove words.size > 0 and words[0] == candidate.hits[word]
+  choice = [earliest] + words[1..].map(hits => hits[0])
+  prove is_interpretation(candidate.hits, choice)
+  rules.survivor_earns_each_score(criteria, 0, candidate, choice)
+  prove every other in rules.survivors(criteria, 0, candidate) {
+    criteria[0].exact_points(other) <= -Int(earliest.position)
+  } by {
+    rules.survivor_earns_each_score(criteria, 0, candidate, other)
+  }
+
+  prove criteria[0].exact_points(choice) == -Int(earliest.position)
+}
+
 // Whether a candidate with just these hits beats one with just the others, and a lower id.
 fn wins(criterion: Criterion, hits: [Hit], others: [Hit]) -> Bool {
-  proved require criterion is :typos | :closeness(_) | :field_importance(_)
+  proved require criterion is :typos | :closeness(_) | :field_importance(_) | :match_position
+  proved require if criterion is :match_position { hits.size > 0 and others.size > 0 }
   claim succeeds and result == (criterion.exact_points(hits) > criterion.exact_points(others))
 
   rival = Candidate { id: 1, hits: others.map(hit => [hit]) }
