@@ -62,11 +62,12 @@ They can come in any order, and more than once. Candidates that tie on all of th
 | `:typos` | Fewer typos in total. |
 | `:closeness(reach)` | More points, added up over each two successive matched words. A pair that's side by side in one field earns `reach`, less one for each word in between, and less one more if it's in the wrong order. It never earns less than 0, which is what hits in different fields or at one position get. 8 is a good reach. |
 | `:field_importance(fields)` | More points, added up over the matched words. A hit in the last listed field earns 1, one in the field before it earns 2, and so on. Other fields earn 0. |
+| `:match_position` | A lower position, as you numbered it, for the first of the query's words that has a hit. The later words don't count, and all fields are alike. If that word has several hits, it's the earliest that the criteria before this one have kept. A candidate with no hits has no score, and comes last. |
 | `:highest(name)`, `:lowest(name)` | A higher or lower attribute. A value is a whole `:number`, such as cents or tenths of a star, or a `:text`, which is compared by its bytes. In both directions, numbers come before texts, and candidates without the attribute come last. |
 
-A word may have many hits, and a candidate is judged on just one for each word. Each criterion keeps only the choices that are best for it, and the next picks among those. So with typos before closeness, a misspelled word can't earn closeness if the right spelling is also there.
+A word may have many hits, and a candidate is judged on just one for each word. Each criterion keeps only the choices that are best for it, and the next picks among those. So with typos before closeness, a misspelled word can't earn closeness if the right spelling is also there. Match position works the same way: for "socks" in "sacks and socks", it's 2 if typos come before it, and 0, with a typo, if they come after.
 
-You'll usually want `:words` before `:typos`. A word that wasn't found has no typos, so with typos first, a product that matches nothing beats a full match with one typo.
+You'll usually want `:words` before `:typos`. A word that wasn't found has no typos, so with typos first, a product that matches nothing beats a full match with one typo. Put it before `:match_position` too, or for "iphone case", a plain "case" beats "slim iphone case".
 
 Where several choices tie on all of your criteria, a result shows one with the fewest typos, and among those, one with the most closeness at a reach of 8. So even with just `[:words, :lowest("price")]`, "socks" highlights the last word of "sacks and socks", and "wool socks" highlights the phrase in "wool hat and wool socks". This adds no score, and never separates two candidates. Your criteria come first, so a misspelling that earned a score is still the hit that's shown.
 
@@ -166,7 +167,9 @@ rules.stet defines families and the shown list too. For `rank_capped` and `expla
 - `explain_capped` says `:shown` just if the id is on some page, and otherwise gives the true decision against the family's last shown member. It scores only that family.
 - The order of the candidates, of a word's hits and of the attributes changes no result, hidden count, total, decision or answer.
 
-In case the table itself is wrong, proved.stet also shows who wins some plain contests on one criterion. The cheaper product wins on the lowest price and the dearer on the highest, and one with no price loses on both. A product with every word beats one that lacks any. For a one-word query with one hit, the right spelling beats a typo, and the first listed field beats any other. For two words with one hit each, a phrase beats any other arrangement if the reach isn't 0.
+In case the table itself is wrong, proved.stet also shows who wins some plain contests on one criterion. The cheaper product wins on the lowest price and the dearer on the highest, and one with no price loses on both. A product with every word beats one that lacks any. For a one-word query with one hit, the right spelling beats a typo, the first listed field beats any other, and the earlier hit wins on match position. For two words with one hit each, a phrase beats any other arrangement if the reach isn't 0.
+
+By match position alone, a product with any hit beats one with none, and one with none never wins on it, wherever it is in the list. If it's the first criterion, its score is the earliest place of the first word that was found.
 
 The proofs assume that memory doesn't run out, and that Stet's own library does what it claims. They start from the hits that you supply, so they can't tell whether those are right.
 

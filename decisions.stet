@@ -12,7 +12,8 @@ pub data Ranked {
   // The hits that it was judged on: one for each word that was found, in the query's order. Of the
   // choices that earn its scores, they have the fewest typos, and then the most closeness.
   hits: List<Hit>,
-  // Its score on each criterion, in the criteria's order. A missing attribute's score is none.
+  // Its score on each criterion, in the criteria's order. It's none for a missing attribute, and
+  // for the match position of a candidate with no hits.
   scores: List<Value?>,
 }
 

@@ -56,6 +56,19 @@ fn main() {
   _ = timed("price first", [:lowest("price")] + relevance, candidates, 0, 20)
   _ = timed("closeness first", [:closeness(8)] + relevance, candidates, 0, 20)
 
+  by_position: List<Criterion> = [:match_position] + relevance
+  top = timed("match position first", by_position, candidates, 0, 20)
+  bottom = timed("match position first, from 999980", by_position, candidates, 999_980, 20)
+  if top.results.any(result => result.scores[0] != :number(0))
+      or bottom.results.any(result => result.scores[0] is not none) {
+    panic("a page is out of order by match position")
+  }
+
   long = timed("one text with a million hits", relevance, [long_text(100_000)], 0, 1)
   if long.results[0].scores[2] != :number(72) { panic("the phrase wasn't found") }
+
+  early = timed("that text, by match position first", by_position, [long_text(100_000)], 0, 1)
+  if early.results[0].hits.map(hit => Int(hit.position)) != List.filled_by(10, word => word) {
+    panic("the earliest phrase wasn't found")
+  }
 }
