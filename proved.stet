@@ -279,18 +279,14 @@ pub proof fn the_first_found_words_earliest_place_counts(
   require every hit in candidate.hits[word] { earliest.position <= hit.position }
   claim best_score(criteria, 0, candidate) == :number(earliest.position)
 
-  words = found_words(candidate.hits)
-  prove words.size > 0 and words[0] == candidate.hits[word]
-  choice = [earliest] + words[1..].map(hits => hits[0])
-  prove is_interpretation(candidate.hits, choice)
+  // One choice starts with that hit, and no other earns more.
+  choice = [earliest] + found_words(candidate.hits)[1..].map(hits => hits[0])
   rules.survivor_earns_each_score(criteria, 0, candidate, choice)
   prove every other in rules.survivors(criteria, 0, candidate) {
     criteria[0].exact_points(other) <= -Int(earliest.position)
   } by {
     rules.survivor_earns_each_score(criteria, 0, candidate, other)
   }
-
-  prove criteria[0].exact_points(choice) == -Int(earliest.position)
 }
 
 // Whether a candidate with just these hits beats one with just the others, and a lower id.

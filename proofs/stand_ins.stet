@@ -250,7 +250,7 @@ proof fn families_add_up(
 
   if count > 0 {
     families_add_up(a, b, families, count - 1, bucket)
-    one_more_family(a, families, count - 1, bucket)
+    one_more_family(a, families, count - 1, bucket)  // This side grows by the last family's count.
     one_more_family(b, families, count - 1, bucket)  // Both sides grow by the same count.
   }
 }
