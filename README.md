@@ -179,4 +179,4 @@ These are only tested:
 - That it copes with a million candidates or hits, in test/large.stet and test/large_capped.stet. They print their times, and set no limit on them.
 - That a long reach doesn't multiply the memory of a search with many tied candidates, in test/memory.stet.
 
-The two limits of 2^31 are checked in your code, where it builds a `Candidate` or a `:field_importance`. Unless the compiler can prove them there, that's a check at run time, which panics if it fails. So a program that says `must not panic` or `must only panic explicitly` has to test the size of such a list first. test/strict_caller.sh checks that a program which says `must not panic` and `must terminate` can add the package and call it.
+The two limits of 2^31 are checked in your code, where it builds a `Candidate` or a `:field_importance`. Unless the compiler can prove them there, that's a check at run time, which panics if it fails. So a program that says `must not panic` or `must only panic explicitly` has to test the size of such a list first. slow/strict_caller.sh checks that a program which says `must not panic` and `must terminate` can add the package and call it. It takes over a minute, so `stet test --scripts` doesn't run it. Run it from this folder after you change the code or a claim.

@@ -55,7 +55,7 @@ spec fn firsts_of(contenders: [Contender], families: [Size], room: [Size]) -> [C
   earlier + [unscored(last.index, last.bucket)]
 }
 
-// It names every field, since a default counts as ordinary code (see test/strict_caller.sh).
+// It names every field, since a default counts as ordinary code (see slow/strict_caller.sh).
 spec fn unscored(index: Size, bucket: Size) -> Contender {
   Contender { index, bucket, score: none, kept: none }
 }
