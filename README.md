@@ -148,16 +148,18 @@ Closeness looks at every pair of hits that are within its reach, so a long reach
 
 ## What's proved
 formulas.stet restates the table of criteria without calling the code, and rules.stet defines the right ranking from it, by listing every choice of hits. For any input:
-- Every call ends, and doesn't panic. `rank` and `explain` fail exactly when an id is repeated, and name the lowest such id.
+- Every call ends, and doesn't panic. (Your own code can panic on an argument that's out of range, as the end of this section says.)
+- `rank` and `explain` fail exactly when an id is repeated, and name the lowest such id.
 - A page from `rank` is exactly its part of the full ranking, with the same scores and hits. The full ranking has each candidate once.
 - Each criterion's formula and direction are the ones in the table above.
 - Once a criterion decides a pair, no later one changes that decision.
 - All of a result's scores come from the hits that it shows, one for each word that was found, and no other choice of hits would do better on the criteria in their order.
 - No other choice that earns those scores has fewer typos than the hits that are shown, or as few and more closeness at a reach of 8.
-- Each decision names the first criterion on which the two differ, with their scores, or says rightly that only the id separates them.
+- Each `Decision` has the right winner. It holds the first criterion on which the two differ, with their scores, or says rightly that only the id separates them.
 - The order of the candidates, of a word's hits and of the attributes changes no result, shown hit, decision or refusal. Nor does repeating a hit.
-- `rank` scores a candidate on a criterion only if it's on the page, or has tied with one of the page's results on every earlier criterion. `scored` has a count for each criterion, and they add up to the number of scorings that it took to find the page. Each result is then scored once more, to choose its hits.
-- A decision's sentence has no line break or other control character. Two different texts are never written alike: changing either text, or the attribute's name, changes the sentence.
+- `rank` scores a candidate on a criterion only if it's on the page, or has tied with one of the page's results on every earlier criterion.
+- `scored` has a count for each criterion, and they add up to the number of scorings that it took to find the page. Each result is then scored once more, to choose its hits, and that isn't counted.
+- A decision's sentence is one line, with none of the control characters that Sentences lists. Changing either text, or the attribute's name, changes the sentence's bytes. Two texts can still look alike, since characters such as a zero-width space or a right-to-left override aren't escaped.
 
 rules.stet defines families and the shown list too. For `rank_capped` and `explain_capped`, on any input:
 - They refuse just what Variants says, in that order.
@@ -169,14 +171,17 @@ rules.stet defines families and the shown list too. For `rank_capped` and `expla
 
 In case the table itself is wrong, proved.stet also shows who wins some plain contests on one criterion. The cheaper product wins on the lowest price and the dearer on the highest, and one with no price loses on both. A product with every word beats one that lacks any. For a one-word query with one hit, the right spelling beats a typo, the first listed field beats any other, and the earlier hit wins on match position. For two words with one hit each, a phrase beats any other arrangement if the reach isn't 0.
 
-By match position alone, a product with any hit beats one with none, and one with none never wins on it, wherever it is in the list. If it's the first criterion, its score is the earliest place of the first word that was found.
+By match position alone, a product with any hit beats one with none. A product with no hits never wins on match position, wherever that comes among the criteria. When match position is the first criterion, the score is the earliest place of the first query word that the product has.
 
 The proofs assume that memory doesn't run out, and that Stet's own library does what it claims. They start from the hits that you supply, so they can't tell whether those are right.
 
 These are only tested:
-- The rest of the wording of each reason and of a refusal, by examples, and which escape each character gets, against a model.
+- That a sentence prints its decision's winner, loser, criterion and scores in the right places, and how a refusal is worded, by examples.
+- Which escape each character gets, against a model.
 - How `scored` is split among the criteria, and that finding the page scores nobody twice on one, against a separate slow model. The same model checks whole pages, with and without a cap.
 - That it copes with a million candidates or hits, in test/large.stet and test/large_capped.stet. They print their times, and set no limit on them.
 - That a long reach doesn't multiply the memory of a search with many tied candidates, in test/memory.stet.
 
-The two limits of 2^31 are checked in your code, where it builds a `Candidate` or a `:field_importance`. Unless the compiler can prove them there, that's a check at run time, which panics if it fails. So a program that says `must not panic` or `must only panic explicitly` has to test the size of such a list first. slow/strict_caller.sh checks that a program which says `must not panic` and `must terminate` can add the package and call it. It takes over a minute, so `stet test --scripts` doesn't run it. Run it from this folder after you change the code or a claim.
+An offset, a limit or a cap is a `Size`, from 0 to 2^56. That range is checked in your code, where it makes the call. So are the two limits of 2^31, where it builds a `Candidate` or a `:field_importance`. Unless the compiler can prove them there, that's a check at run time, which panics if it fails. So test a number that comes from outside first, as with `Size.of(offset)`. A program that says `must not panic` or `must only panic explicitly` has to test the sizes of those lists too.
+
+slow/strict_caller.sh checks that a program which says `must not panic` and `must terminate` can add the package and call it. It takes over a minute, so `stet test --scripts` doesn't run it. Run it from this folder after you change the code or a claim.
