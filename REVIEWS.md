@@ -28,3 +28,32 @@ Each rule in README.md has claims that bear it out. Three could be read as sayin
 - "Doesn't panic", for any input, left out the range of an offset, a limit and a cap. An offset of -20, or the largest Int as a limit, panics in the caller.
 - A decision's winner and scores are proved for the `Decision`. That its sentence prints them in the right places is only tested.
 - "No control character" and "never written alike" are about certain characters and about bytes, and not about how a sentence looks. See 5 above.
+
+## 2027-01-07, second review, at 27585af
+One minor bug, about memory. No wrong answer was found.
+
+### The bug: a long reach can multiply the memory of tied candidates
+- **Input.** 500 candidates have the same keyword-stuffed text, with each of five query words 120 times in a row. So word `w` has hits in field 0 at `120 * w + n`, for `n` from 0 to 119. Call `rank([:closeness(255)], candidates, offset: 0, limit: 1)`.
+- **Right answer.** About the memory that a reach of 8 takes, which is 20 MB. README.md lists as tested "that a long reach doesn't multiply the memory of a search with many tied candidates".
+- **What it did.** It took 200 MB. With 10,000 candidates it took 4 GB, against 0.4 GB at a reach of 8. With the 500 in place of its own, test/memory.stet fits at 8, and ends at 255 with "the work ran out of memory".
+
+This is more than the cost of one dense text, which is 9 above, since it grows with the number of tied candidates. It does take odd text and a long reach. The 500 take 24 MB at 255 if the words take turns, as they do in that test. In runs, they take 21 MB at a reach of 64, and 32 MB at 128.
+
+### What else was tried
+All from separate programs that added the package:
+- 4,000 random searches with too many choices to list: up to 11 words, with up to 24 hits each. Capped pages joined up, with the candidates and hits shuffled between pages, and `explain_capped` agreed with them. Cutting each candidate down to its shown hits changed nothing.
+- Those searches in an optimized build, a development build and JavaScript. All printed the same, with ids and values around 2^53, and texts whose UTF-8 and UTF-16 orders differ.
+- The versions before caps (a150c3c) and before match position (3a6cbe4), since the tickets promise the same answers, as fast. 5,000 searches got the same pages, and four large ones took within 8% of the same time.
+- Every Unicode character, as a text and as an attribute's name, against the README's escapes. A 20 MB text made its sentence in 0.2 seconds.
+- 64 tasks that each ask for one capped page of the same candidates. The pages joined up.
+
+slow/strict_caller.sh and `stet release --scripts` pass too.
+
+### For the owner to decide
+These go on from the list above, and each was tried.
+
+10. **One word inside the phrase lets the wipe win again.** With the criteria of the ticket's case 1, "screen wipe that fits in any iphone case" beats "iphone 15 case" `on word closeness: 8 against 7`. Match position only helps such names if it comes before closeness, and the README doesn't say so.
+11. **A repeated query word is matched by one word of the text.** This is 8 above, but it needs no typo. For "bora bora", by words and then price, a cheaper "bora" beats "bora bora", and its one word is shown as both hits.
+12. **A price that's given as a text is silently misordered.** By lowest price, the number 5000 beats "1400", which beats "900". A catalog that's read from CSV could do that.
+13. **A change between pages can skip a product.** With 1 to 4 in pages of 2, if 1 sells out after the first page, the second has only 4, and 3 is never seen. The README asks for the same candidates, but a live shop has no way to ask for what follows a given result.
+14. **A caller can't print a score, or encode a page as JSON, without code of its own.** Interpolating a `Value` doesn't compile, nor does `is json.Json` on a record that holds a `Page`. The escaping isn't public either, so a caller who logs a text score has to escape it too.
