@@ -129,6 +129,48 @@ test "families go by exact values, and a misspelled attribute hides nobody" {
   expect ids(rank_capped([], candidates, "modle", 1, 0, 20)) == [1, 2, 3, 4, 5, 6, 7]
 }
 
+test "a blank model hides nobody, on any page or when a seller asks" {
+  criteria: List<Criterion> = [:lowest("price")]
+  candidates = [
+    variant(1, 300, "", []),
+    variant(2, 100, "", []),
+    variant(3, 200, "", []),
+    variant(4, 400, "hiker", []),
+    variant(5, 500, "hiker", []),
+    variant(6, 600, none, []),
+  ]
+
+  whole = rank_capped(criteria, candidates, "model", cap: 1, offset: 0, limit: 20)
+  expect ids(whole) == [2, 3, 1, 4, 6]
+  expect hidden(whole) == [0, 0, 0, 1, 0]
+
+  page = rank_capped(criteria, candidates, "model", cap: 1, offset: 2, limit: 2)
+  expect ids(page) == [1, 4]
+  expect page.total == 5
+
+  expect explain_capped(criteria, candidates, "model", cap: 1, id: 1) is :shown
+  expect explain_capped(criteria, candidates, "model", cap: 1, id: 5) is :hidden(why)
+    and "{why}" == "4 beats 5 on lowest price: 400 against 500"
+}
+
+test "a space and the number 0 make families, and the empty text is still a score" {
+  models: List<Value> = [:text(" "), :text(" "), :number(0), :number(0), :text(""), :text("")]
+  var candidates = List.filled_by(6, i => {
+    Candidate { id: i + 1, attributes: Map.of_pairs([("model", models[i])]) }
+  })
+
+  candidates.push(Candidate { id: 7 })
+  page = rank_capped([:lowest("model")], candidates, "model", cap: 1, offset: 0, limit: 20)
+  expect ids(page) == [3, 5, 6, 1, 7]
+  expect hidden(page) == [1, 0, 0, 1, 0]
+  expect sentences(page) == [
+    `3 beats 5 on lowest model: 0 against ""`,
+    "5 beats 6 on lower id, after a tie on every criterion",
+    `6 beats 1 on lowest model: "" against " "`,
+    `1 beats 7 on lowest model: " " against no value`,
+  ]
+}
+
 test "a variant borrows no word from a sibling" {
   (red, socks) = (Hit { field: 0, position: 0 }, Hit { field: 0, position: 1 })
   candidates = [
