@@ -120,7 +120,7 @@ pub fn full_ranking(criteria: [Criterion], candidates: [Candidate]) -> List<Cand
 pub fn are_one_family(attribute: Str, a: Candidate, b: Candidate) -> Bool {
   match (a.attributes.get(attribute), b.attributes.get(attribute)) {
     (some(:number(x)), some(:number(y))) => x == y
-    (some(:text(x)), some(:text(y))) => x.bytes == y.bytes
+    (some(:text(x)), some(:text(y))) if x != "" => x.bytes == y.bytes
     else => a.id == b.id
   }
 }

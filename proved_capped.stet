@@ -127,6 +127,49 @@ pub fn each_family_shows_its_best(
   whole
 }
 
+// A cap never hides a product whose attribute is missing or the empty text.
+pub fn a_blank_is_never_hidden(
+  criteria: [Criterion],
+  candidates: [Candidate],
+  attribute: Str,
+  cap: Size,
+  blank: Candidate,
+) -> List<CappedResult> {
+  proved require candidates.any(each => identical(each, blank)), rules.is_blank(attribute, blank)
+  claim if succeeds { is_listed(blank.id, result) }
+  claim if succeeds {
+    every shown in result {
+      if shown.ranked.id == blank.id { shown.hidden == 0 }
+    }
+  }
+
+  whole = rank_capped(criteria, candidates, attribute, cap, 0, candidates.size).results
+  spec search = Search { criteria, candidates, attribute, cap }
+  proof just_the_shown_are_listed(search, whole)
+  proof rules.a_blank_stands_alone(search, blank)
+  whole
+}
+
+// Nor does such a product hide another: adding it to a search leaves the same others shown.
+pub fn a_blank_hides_nobody(
+  criteria: [Criterion],
+  candidates: [Candidate],
+  attribute: Str,
+  cap: Size,
+) -> ProofOnly<Bool> {
+  proved require candidates.last() is some(added) and rules.is_blank(attribute, added)
+  claim if succeeds { result }
+
+  others = candidates[..candidates.size - 1]
+  before = rank_capped(criteria, others, attribute, cap, 0, others.size).results
+  after = rank_capped(criteria, candidates, attribute, cap, 0, candidates.size).results
+  spec search = Search { criteria, candidates, attribute, cap }
+  proof just_the_shown_are_listed(Search { ..search, candidates: others }, before)
+  proof just_the_shown_are_listed(search, after)
+  proof rules.a_blank_moves_nobody(Search { ..search, candidates: others }, search)
+  proof_only(every other in others { is_listed(other.id, before) == is_listed(other.id, after) })
+}
+
 // A seller is told that a candidate is shown just if a shopper can find it on some page.
 pub fn the_answer_agrees_with_the_pages(
   criteria: [Criterion],

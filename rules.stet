@@ -144,10 +144,19 @@ internal spec data Search {
   cap: Int,
 }
 
-// A candidate without the attribute is only in a family with itself.
+// Whether a candidate lacks the attribute, or has the empty text for it.
+internal spec fn is_blank(attribute: Str, candidate: Candidate) -> Bool {
+  match candidate.attributes.get(attribute) {
+    none => true
+    some(:text(text)) => text.size == 0
+    some(:number(_)) => false
+  }
+}
+
+// A candidate whose attribute is blank is only in a family with itself.
 internal spec fn are_one_family(attribute: Str, a: Candidate, b: Candidate) -> Bool {
   a.attributes.get(attribute) == b.attributes.get(attribute)
-    and (a.attributes.has(attribute) or a.id == b.id)
+    and (not is_blank(attribute, a) or a.id == b.id)
 }
 
 internal spec fn family_of(

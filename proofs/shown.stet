@@ -74,6 +74,29 @@ internal proof fn a_family_fills_its_cap(search: Search, member: Candidate) {
   first_places_are_taken(search.criteria, family, search.cap)
 }
 
+internal proof fn a_blank_stands_alone(search: Search, blank: Candidate) {
+  require have_unique_ids(search.candidates), search.cap > 0
+  require search.candidates.any(each => identical(each, blank)), is_blank(search.attribute, blank)
+  claim search.shows(blank), search.hidden_count(blank) == 0
+
+  prove every other in family_of(search.candidates, search.attribute, blank) {
+    identical(other, blank)
+  }
+
+  prove not beats(search.criteria, blank, blank)
+  prove search.place_in_family(blank) == 0
+}
+
+internal proof fn a_blank_moves_nobody(before: Search, after: Search) {
+  require ask_the_same(before, after), have_unique_ids(after.candidates)
+  require after.candidates.last() is some(added)
+    and is_blank(after.attribute, added)
+    and identical(after.candidates, before.candidates + [added])
+  claim every other in before.candidates {
+    before.place_in_family(other) == after.place_in_family(other)
+  }
+}
+
 // Where the candidate at this index is in `shown()`.
 internal spec fn Search.shown_index(self, index: Int) -> Int {
   opaque

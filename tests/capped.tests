@@ -191,8 +191,11 @@ fn random_search(edit rng: Rng) -> Search {
   var candidates = samples.candidates(edit rng)
   model_count = 1 + rng.below(8)
   for edit candidate in candidates {
-    if rng.below(8) > 0 {
-      candidate.attributes["model"] = :number(rng.below(model_count))
+    candidate.attributes["model"] = match rng.below(10) {
+      0 => continue
+      1 => :text("")
+      2 => :text(" ")
+      else => :number(rng.below(model_count))
     }
   }
 
