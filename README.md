@@ -111,7 +111,7 @@ fn main() {
 2 beats 3 on lowest price: 700 against 800
 ```
 
-Candidates with the same value for the attribute are one *family*. The number 5 and the text "5" differ, texts go by their bytes, and the empty text is a value like any other. A candidate without the attribute is a family of its own, so a misspelled name hides nobody. The attribute may also be one of the criteria.
+Candidates with the same value for the attribute are one *family*. The number 5 and the text "5" differ, and texts go by their bytes. A candidate that lacks the attribute, or has the empty text for it, is a family of its own, so neither a blank model nor a misspelled name hides anybody. A single space and the number 0 do make families. The attribute may also be one of the criteria, and as a score, the empty text is still a text.
 
 The *shown list* is the full ranking without each candidate that has at least `cap` of its own family ahead of it. So your criteria choose which variant stands for a product, and a family's members aren't pulled together. Each is judged on its own hits and attributes. The offset and the limit count shown results only.
 
@@ -165,6 +165,7 @@ rules.stet defines families and the shown list too. For `rank_capped` and `expla
 - They refuse just what Variants says, in that order.
 - A page is exactly its part of the shown list. Its results' scores and hits, and its decisions, meet the same rules as `rank`'s. Its `total` and each `hidden` count are right.
 - Across all pages, each family shows its best members, as many as the cap allows.
+- A candidate whose attribute is missing or the empty text is always shown, with a hidden count of 0. Adding it to a search hides nobody.
 - A page scores a candidate on a criterion only if it's one of the results, or has tied with one on every earlier criterion. The counts in `scored` add up as they do for `rank`.
 - `explain_capped` says `:shown` just if the id is on some page, and otherwise gives the true decision against the family's last shown member. It scores only that family.
 - The order of the candidates, of a word's hits and of the attributes changes no result, hidden count, total, decision or answer.

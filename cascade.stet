@@ -193,8 +193,8 @@ ZeroCap is Shown {
 }
 
 // Like `rank`, but shows only the best `cap` members of each family. Candidates with the same value
-// for the attribute are one family, and one without it is a family of its own. The offset and the
-// limit count only those that are shown.
+// for the attribute are one family, but one that lacks it, or has the empty text, is a family of
+// its own. The offset and the limit count only those that are shown.
 pub fn rank_capped(
   criteria: [Criterion],
   candidates: [Candidate],

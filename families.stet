@@ -4,7 +4,14 @@ part proofs/families
 
 import ./counting
 import ./criteria { Candidate, Value }
-import ./rules { Search, are_one_family, family_of, have_unique_ids }
+import ./rules { Search, are_one_family, family_of, have_unique_ids, is_blank }
+
+// The value that a candidate shares with its family, or none if it's a family of its own. Catalogs
+// often write the empty text for a value that they don't know.
+fn family_value(candidate: Candidate, attribute: Str) -> read Value? {
+  value = try candidate.attributes.get(attribute)
+  if value is :text("") { none } else { value }
+}
 
 // Returns the number of each candidate's family, which is the index of its first member.
 internal fn number_families(candidates: [Candidate], attribute: Str) -> List<Size> {
@@ -19,14 +26,15 @@ internal fn number_families(candidates: [Candidate], attribute: Str) -> List<Siz
     }
 
     invariant every i, family in families {
-      if candidates[i].attributes.get(attribute) is some(value) {
+      if candidates[i].attributes.get(attribute) is some(value)
+          and not is_blank(attribute, candidates[i]) {
         firsts.get(value) == family
       } else {
         family == i
       }
     }
 
-    if candidate.attributes.get(attribute) is some(value) {
+    if family_value(candidate, attribute) is some(value) {
       families.push(firsts.get_or_insert(value, index))
     } else {
       families.push(index)
@@ -56,6 +64,6 @@ internal fn find_family(
   proved require have_unique_ids(candidates), candidates.any(each => identical(each, member))
   claim identical(result, family_of(candidates, attribute, member))
 
-  value = member.attributes.get(attribute) else return [member]
+  value = family_value(member, attribute) else return [member]
   candidates.filter(other => other.attributes.get(attribute) == value)
 }

@@ -6,10 +6,10 @@ fn with_models(models: [Value?]) -> List<Candidate> {
   })
 }
 
-test "a number isn't its text, texts go by their bytes, and the empty text is a value" {
+test "a number isn't its text, texts go by their bytes, and the empty text makes no family" {
   candidates =
     with_models([:number(5), :text("5"), :text("A"), :text("a"), :text(""), :text(""), :number(5)])
-  expect number_families(candidates, "model") == [0, 1, 2, 3, 4, 4, 0]
+  expect number_families(candidates, "model") == [0, 1, 2, 3, 4, 5, 0]
   expect number_families(with_models([:text("é"), :text("e\u{301}")]), "model") == [0, 1]
 }
 

@@ -124,8 +124,8 @@ test "families go by exact values, and a misspelled attribute hides nobody" {
   })
 
   page = rank_capped([], candidates, name, cap: 1, offset: 0, limit: 20)
-  expect ids(page) == [1, 2, 3, 4, 5]
-  expect hidden(page) == [1, 0, 0, 0, 1]
+  expect ids(page) == [1, 2, 3, 4, 5, 6]
+  expect hidden(page) == [1, 0, 0, 0, 0, 0]
   expect ids(rank_capped([], candidates, "modle", 1, 0, 20)) == [1, 2, 3, 4, 5, 6, 7]
 }
 
