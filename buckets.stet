@@ -30,6 +30,8 @@ type Contender {
   // The interpretations that earned it its bucket. They aren't built until a criterion needs them.
   kept: Interpretations? = none,
 }
+  // All the tied candidates are held at once, so none may take more room for a longer reach.
+  claim if @kept is some(kept) { kept.has_few_links() }
 
 // Selects the candidates whose places in the full ranking are in start..end.
 internal fn select(

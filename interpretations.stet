@@ -33,6 +33,13 @@ type Node {
 // Whether this interpretation is still in the running.
 internal spec fn Interpretations.has(self, choice: [Hit]) -> Bool { has_choice(@columns, choice) }
 
+// Whether there are at most two links for each hit, so that the hits alone limit the room it takes.
+internal spec fn Interpretations.has_few_links(self) -> Bool {
+  opaque
+  @columns.sum(column => column.sum(node => node.links.size))
+    <= 2 * @columns.sum(column => column.size)
+}
+
 // Whether this is what `new` makes of these hits.
 internal spec fn Interpretations.is_start_of(self, hits: [List<Hit>]) -> Bool {
   opaque

@@ -1,6 +1,7 @@
 // Checks that a long reach doesn't multiply the memory that each tied candidate holds.
 
 import cascade { Candidate, Criterion, Hit, Page, Value, WordHits }
+import random { Rng }
 import tasks
 
 // Three words that follow each other, 200 times over.
@@ -11,6 +12,25 @@ fn manual() -> WordHits {
 // Each word comes 120 times in a row. `runs` says which run is each word's.
 fn stuffed(runs: [Int]) -> WordHits {
   runs.map(run => List.filled_by(120, n => Hit { field: 0, position: u32(120 * run + n) }))
+}
+
+// 600 hits, in runs of any length that may overlap, skip positions or be in another field.
+fn random_text(edit rng: Rng) -> WordHits {
+  var hits = List.filled(2 + rng.below(7), List<Hit>())
+  longest_run = 1 + rng.below(200)
+  var left = 600, position = 0, word = 0
+  while left > 0 {
+    word = if rng.below(4) == 0 { rng.below(hits.size) } else { (word + 1) % hits.size }
+    if rng.below(4) == 0 { position = rng.below(position + 1) }
+    (field, stride) = (u32(rng.below(8) / 7), 1 + rng.below(2))
+    for _ in 0..min(1 + rng.below(longest_run), left) {
+      hits[word].push(Hit { field, position: u32(position), typos: u8(rng.below(2)) })
+      position += stride
+      left -= 1
+    }
+  }
+
+  hits
 }
 
 fn copies(count: Size, hits: WordHits) -> List<Candidate> {
@@ -58,7 +78,24 @@ fn check_later_criteria() {
   Console.print("500 fit in 64 MB through five criteria, with and without a cap")
 }
 
+// Every text and every reach gets the same limit. A hit takes about 50 bytes at a reach of 8, and
+// one text may take 2 MB more while it's being scored.
+fn check_random_texts() {
+  var rng = random.new(1)
+  for _ in 0..30 {
+    candidates = copies(100, random_text(edit rng))
+    for reach in [8, u8(rng.below(256)), 255] {
+      var criteria: List<Criterion> = [:closeness(reach), :typos, :field_importance([0, 1])]
+      rng.shuffle(edit criteria)
+      _ = first_result(criteria, candidates, memory: candidates.size * 600 * 80 + (2 << 20))
+    }
+  }
+
+  Console.print("random texts fit in 80 bytes for each hit")
+}
+
 fn main() {
+  check_random_texts()
   for reach in [8, 255] {
     check_closeness(copies(500, manual()), u8(reach), score: 2 * reach, memory: 64 << 20)
   }
