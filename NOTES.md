@@ -19,6 +19,7 @@
 13. A result's hidden count, and the length of the shown list, count the whole search. An empty page gives that length too.
 14. Asking why an id is missing scores only its family. The answer agrees with the pages: it's shown, or else it loses to its family's last shown member.
 15. A cap never hides a candidate whose family attribute is missing or the empty text, and such a candidate hides nobody.
+16. A long reach doesn't multiply the memory that each tied candidate holds, whatever its text.
 
 ## Other rules
 - One word of a text may stand for two words of the query, if the caller reports it for both. Both count as matched, and the pair earns no closeness.

@@ -146,6 +146,8 @@ A capped page also works out a criterion only for the groups that its results ar
 
 Closeness looks at every pair of hits that are within its reach, so a long reach costs more where hits are dense. At a reach of 255, that text takes 2 seconds and 0.5 GB. If it's one word over and over, and the query is that word ten times, it takes 10 seconds and 4 GB.
 
+That memory is only needed for one text at a time. Each further tied candidate holds about 50 to 70 bytes for each of its hits, at any reach. A text that would hold more, such as one that's stuffed with runs of the query's words, holds nothing. It takes more time instead: each later criterion that looks at its hits works out the earlier ones again, which `scored` doesn't count.
+
 ## What's proved
 formulas.stet restates the table of criteria without calling the code, and rules.stet defines the right ranking from it, by listing every choice of hits. For any input:
 - Every call ends, and doesn't panic. (Your own code can panic on an argument that's out of range, as the end of this section says.)
@@ -159,6 +161,7 @@ formulas.stet restates the table of criteria without calling the code, and rules
 - The order of the candidates, of a word's hits and of the attributes changes no result, shown hit, decision or refusal. Nor does repeating a hit.
 - `rank` scores a candidate on a criterion only if it's on the page, or has tied with one of the page's results on every earlier criterion.
 - `scored` has a count for each criterion, and they add up to the number of scorings that it took to find the page. Each result is then scored once more, to choose its hits, and that isn't counted.
+- Between criteria, a tied candidate holds at most two links for each hit that it holds, at any reach. (A link records that two close hits may be chosen together.) A scoring repeats the earlier criteria only for a candidate that would have held more.
 - A decision's sentence is one line, with none of the control characters that Sentences lists. Changing either text, or the attribute's name, changes the sentence's bytes. Two texts can still look alike, since characters such as a zero-width space or a right-to-left override aren't escaped.
 
 rules.stet defines families and the shown list too. For `rank_capped` and `explain_capped`, on any input:
@@ -179,9 +182,9 @@ The proofs assume that memory doesn't run out, and that Stet's own library does 
 These are only tested:
 - That a sentence prints its decision's winner, loser, criterion and scores in the right places, and how a refusal is worded, by examples.
 - Which escape each character gets, against a model.
-- How `scored` is split among the criteria, and that finding the page scores nobody twice on one, against a separate slow model. The same model checks whole pages, with and without a cap.
+- How `scored` is split among the criteria, and that it counts nobody twice on one, against a separate slow model. The same model checks whole pages, with and without a cap.
 - That it copes with a million candidates or hits, in test/large.stet and test/large_capped.stet. They print their times, and set no limit on them.
-- That a long reach doesn't multiply the memory of a search with many tied candidates, in test/memory.stet.
+- That a long reach doesn't multiply the bytes that tied candidates take, on stuffed and random texts in test/memory.stet.
 
 An offset, a limit or a cap is a `Size`, from 0 to 2^56. That range is checked in your code, where it makes the call. So are the two limits of 2^31, where it builds a `Candidate` or a `:field_importance`. Unless the compiler can prove them there, that's a check at run time, which panics if it fails. So test a number that comes from outside first, as with `Size.of(offset)`. A program that says `must not panic` or `must only panic explicitly` has to test the sizes of those lists too.
 

@@ -5,13 +5,11 @@
 part capping, proofs/buckets, proofs/capping, proofs/stand_ins
 
 import ./counting
-import ./criteria { Candidate, Criterion, Hit, Value, is_interpretation }
-import ./decisions { are_survivors }
+import ./criteria { Candidate, Criterion, Value }
+import ./decisions { are_survivors, surviving_choices }
 import ./families { are_family_numbers, count_members, size_says_who_is_shown }
 import ./interpretations { Interpretations }
-import ./rules {
-  Search, beats, best_score, group_reaches, have_unique_ids, leads, place, survivors, ties,
-}
+import ./rules { Search, beats, best_score, group_reaches, have_unique_ids, leads, place, ties }
 
 internal data Selection {
   // The page's candidates, best first, by their indexes.
@@ -27,7 +25,8 @@ type Contender {
   bucket: Size = 0,
   // Its score on the latest criterion.
   score: Value? = none,
-  // The interpretations that earned it its bucket. They aren't built until a criterion needs them.
+  // The interpretations that earned it its bucket. They aren't built until a criterion needs them,
+  // and if they're too large to hold, they're built again for the next one that does.
   kept: Interpretations? = none,
 }
   // All the tied candidates are held at once, so none may take more room for a longer reach.
@@ -59,11 +58,6 @@ internal fn select(
   var contenders = List.filled_by(candidates.size, index => Contender { index })
   var scored = List<Size>()
   var ahead: Size = 0  // How many candidates were dropped for coming before the page.
-  prove every contender in contenders {
-    is_current(contender, criteria, 0, candidates[contender.index])
-  } by {
-    rules.all_survive_at_first(criteria, candidates[contender.index])
-  }
 
   for level in 0..criteria.size {
     invariant are_current(contenders, criteria, level, candidates)
@@ -135,24 +129,36 @@ fn Contender.face(edit self, criteria: [Criterion], level: Size, candidate: Cand
   claim @score == best_score(criteria, level, candidate)
   claim @index == old @index, @bucket == old @bucket
 
-  // It works out that one criterion, for that one candidate.
-  claim before Interpretations.keep_best(_, criterion) { criterion == criteria[level] }
+  // It works out that one criterion, for that one candidate. It only repeats the earlier ones if
+  // what they left was too large to hold.
+  spec was_dropped = old @kept is none and criteria[..level].any(earlier => earlier.weighs_hits())
+
+  claim before Interpretations.keep_best(_, criterion) {
+    criterion == criteria[level] or (was_dropped and criteria[..level].has(criterion))
+  }
+
   claim before Criterion.score(criterion, scored, _) {
     criterion == criteria[level] and identical(scored, candidate)
   }
 
-  claim Interpretations.keep_best.calls.size <= 1
+  claim Interpretations.keep_best.calls.size <= if was_dropped { level + 1 } else { 1 }
+  claim if criteria[level].weighs_hits() {
+    @kept is not none or Interpretations.is_small returned false
+  } else {
+    identical(@kept, old @kept)
+  }
+
   claim never uses Criterion.hit_points except [Interpretations.keep_best]
   claim never uses Criterion.pair_points except [Interpretations.keep_best]
 
   criterion = criteria[level]
   var points = 0
   if criterion.depends_on_choice() {
-    var kept = @kept.take() else Interpretations.new(candidate.hits)
+    var kept = @kept.take() else surviving_choices(criteria, level, candidate)
     spec before = kept
     points = kept.keep_best(criterion)
     proof decisions.survivors_are_kept(before, kept, points, criteria, level, candidate)
-    @kept = kept
+    if kept.is_small() { @kept = kept }
   }
 
   @score = criterion.score(candidate, points)

@@ -37,11 +37,6 @@ internal fn select_shown(
   var scored = List<Size>()
   var ahead: Size = 0  // How many shown candidates were dropped for coming before the page.
   proof nobody_is_dropped_at_first(contenders, room, start, end, families, search)
-  prove every contender in contenders {
-    is_current(contender, criteria, 0, candidates[contender.index])
-  } by {
-    rules.all_survive_at_first(criteria, candidates[contender.index])
-  }
 
   for level in 0..criteria.size {
     invariant are_current(contenders, criteria, level, candidates)

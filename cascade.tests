@@ -165,6 +165,28 @@ test "later criteria only score the tied groups that reach the page" {
   expect rank(criteria, candidates, offset: 509, limit: 2).scored == [1000, 20, 10]
 }
 
+// Each of three words comes 20 times in a row, and only the hit at one position has a typo.
+fn stuffed(id: Int, typo_at: Int) -> Candidate {
+  hits = List.filled_by(3, word => List.filled_by(20, n => {
+    position = 20 * word + n
+    at(u32(position), typos: if position == typo_at { 1 } else { 0 })
+  }))
+
+  Candidate { id, hits }
+}
+
+test "a text that's too stuffed to hold is still judged on the choices that closeness left" {
+  // Closeness needs the hits at 19 and 40, and any of those between them.
+  candidates = [stuffed(1, typo_at: 19), stuffed(2, typo_at: 40), stuffed(3, typo_at: 20)]
+  page = rank([:closeness(255), :words, :typos, :match_position], candidates, offset: 0, limit: 1)
+  expect page.scored == [3, 3, 3, 1]
+  expect page.results[0] == Ranked {
+    id: 3,
+    hits: [at(19), at(39), at(40)],
+    scores: [:number(491), :number(3), :number(0), :number(19)],
+  }
+}
+
 test "any page is that part of the model's full ranking" (seed: u64) {
   var rng = random.new(seed)
   criteria = samples.criteria(edit rng)

@@ -106,9 +106,7 @@ internal fn judge(criteria: [Criterion], candidate: Candidate) -> Ranked {
 internal fn judge_unshown(criteria: [Criterion], candidate: Candidate) -> Ranked {
   claim is_judgement(result, criteria, candidate)
 
-  start = Interpretations.new(candidate.hits)
-  proof rules.all_survive_at_first(criteria, candidate)
-  judge_on(best_choices(criteria, start).pick(), criteria, candidate)
+  judge_on(surviving_choices(criteria, criteria.size, candidate).pick(), criteria, candidate)
 }
 
 fn judge_on(take hits: List<Hit>, criteria: [Criterion], candidate: Candidate) -> Ranked {
@@ -129,7 +127,7 @@ fn choice_to_show(criteria: [Criterion], take start: Interpretations) -> List<Hi
     }
   }
 
-  var kept = best_choices(criteria, start)
+  var kept = best_choices(criteria, criteria.size, start)
   spec tied = kept
 
   // The owner's criteria have had their say, so these two change no score.
@@ -147,15 +145,32 @@ fn choice_to_show(criteria: [Criterion], take start: Interpretations) -> List<Hi
   hits
 }
 
-// Returns the interpretations that are left once each criterion has kept its best.
-fn best_choices(criteria: [Criterion], take kept: Interpretations) -> Interpretations {
+// Returns a candidate's interpretations that survive the first `count` criteria.
+internal fn surviving_choices(
+  criteria: [Criterion],
+  count: Size,
+  candidate: Candidate,
+) -> Interpretations {
+  proved require count <= criteria.size
+  claim are_survivors(result, criteria, count, candidate)
+
+  proof rules.all_survive_at_first(criteria, candidate)
+  best_choices(criteria, count, Interpretations.new(candidate.hits))
+}
+
+// Returns the interpretations that are left once the first `count` criteria have kept their best.
+fn best_choices(criteria: [Criterion], count: Size, take kept: Interpretations) -> Interpretations {
+  proved require count <= criteria.size
   claim every candidate: Candidate {
     if are_survivors(old kept, criteria, 0, candidate) {
-      are_survivors(result, criteria, criteria.size, candidate)
+      are_survivors(result, criteria, count, candidate)
     }
   }
 
-  for index, criterion in criteria {
+  claim Interpretations.keep_best.calls.size
+    == criteria[..count].count(criterion => criterion.weighs_hits())
+
+  for index, criterion in criteria[..count] {
     // What's kept is just what the rules leave after the criteria so far.
     invariant every candidate: Candidate {
       if are_survivors(old kept, criteria, 0, candidate) {
@@ -164,7 +179,7 @@ fn best_choices(criteria: [Criterion], take kept: Interpretations) -> Interpreta
     }
 
     spec before = kept
-    points = kept.keep_best(criterion)
+    points = if criterion.depends_on_choice() { kept.keep_best(criterion) } else { 0 }
     prove every candidate: Candidate {
       if are_survivors(before, criteria, index, candidate) {
         are_survivors(kept, criteria, index + 1, candidate)

@@ -35,6 +35,11 @@ internal spec fn Criterion.rewards_pair(self, first: Hit, second: Hit) -> Bool {
   self is :closeness(reach) and closeness_of(first, second, reach) > 0
 }
 
+// Whether a criterion gives points to the hits that are chosen.
+internal spec fn Criterion.weighs_hits(self) -> Bool {
+  self is not :words | :highest(_) | :lowest(_)
+}
+
 // The last listed field earns 1, the one before it 2, and so on. Other fields earn 0.
 spec fn importance_of(hit: Hit, fields: [u32]) -> Int {
   at = fields.find_where(field => field == hit.field) else return 0

@@ -261,6 +261,22 @@ fn Node.points_on_to(self, next: Hit, criterion: Criterion) -> Int {
   @points + criterion.pair_points(@hit, next)
 }
 
+// Whether it's small enough to hold while other candidates are scored. It isn't if many steps tie,
+// as they do when words come in long runs.
+internal fn Interpretations.is_small(self) -> Bool {
+  claim result == @has_few_links()
+
+  var room = 2 * @columns.sum(column => i128(column.size))
+  for column in @columns {
+    for node in column {
+      if node.links.size > room { return false }
+      room -= node.links.size
+    }
+  }
+
+  true
+}
+
 // Returns one of the interpretations that are left, by walking back from the last word.
 internal fn Interpretations.pick(self) -> List<Hit> {
   claim @has(result)

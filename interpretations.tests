@@ -49,6 +49,18 @@ test "ten words with a thousand hits each need only a few links for each hit" {
   expect kept.columns.all(column => column.all(node => node.links.size <= 1))
 }
 
+test "words in long runs are too large to hold at a long reach, and words that take turns aren't" {
+  hits = List.filled_by(3, word => List.filled_by(40, n => at(u32(40 * word + n))))
+  var in_runs = Interpretations.new(hits)
+  _ = in_runs.keep_best(:closeness(255))
+  expect not in_runs.is_small()
+
+  turns = List.filled_by(3, word => List.filled_by(40, n => at(u32(3 * n + word))))
+  var in_turn = Interpretations.new(turns)
+  _ = in_turn.keep_best(:closeness(255))
+  expect in_turn.is_small()
+}
+
 test "repeating closeness doesn't pile up links between two words that share their hits" {
   hits = [at(0), at(1000)]
   var kept = Interpretations.new([hits.list(), hits.list()])

@@ -2,7 +2,8 @@
 
 part of buckets
 
-// Whether a contender has just the interpretations that survive the first `count` criteria.
+// Whether any interpretations that a contender holds are just those that survive the first `count`
+// criteria.
 spec fn is_current(
   contender: Contender,
   criteria: [Criterion],
@@ -11,14 +12,7 @@ spec fn is_current(
 ) -> Bool {
   opaque
   0 <= count <= criteria.size
-    and if contender.kept is some(kept) {
-      are_survivors(kept, criteria, count, candidate)
-    } else {
-      every choice: List<Hit> {
-        survivors(criteria, count, candidate).has(choice)
-          == is_interpretation(candidate.hits, choice)
-      }
-    }
+    and if contender.kept is some(kept) { are_survivors(kept, criteria, count, candidate) }
 }
 
 spec fn are_current(
