@@ -372,6 +372,31 @@ test "an attribute's name is escaped, and has no quotes around it" {
     == `1 beats 2 on lowest list\tprice: 5 against no value`
 }
 
+test "an invisible character is written by its number, and the scores hold the true texts" {
+  (plain, padded) = (with_text(1, "brand", "a"), with_text(2, "brand", "a\u{200b}"))
+  expect "{explain([:lowest("brand")], plain, padded)}"
+    == `1 beats 2 on lowest brand: "a" against "a\u{200b}"`
+
+  (backward, mark) = (with_text(1, "brand", "a\u{202e}"), with_text(2, "brand", "\u{61c}"))
+  decision = explain([:lowest("brand")], backward, mark)
+  expect "{decision}" == `1 beats 2 on lowest brand: "a\u{202e}" against "\u{61c}"`
+  expect decision.reason is :better_score(difference)
+    and difference.winner_score == :text("a\u{202e}")
+    and difference.loser_score == :text("\u{61c}")
+}
+
+test "an invisible character in an attribute's name is written by its number" {
+  name = "\u{feff}brand"
+  expect "{explain([:lowest(name)], with_text(1, name, "a"), with_text(2, name, "b"))}"
+    == `1 beats 2 on lowest \u{feff}brand: "a" against "b"`
+}
+
+test "the joiners, and the other characters that ordinary writing needs, aren't escaped" {
+  text = "\u{5d0}\u{200a}\u{200c}\u{200d}\u{2010}\u{202f}"
+  expect "{explain([:lowest("brand")], with_text(1, "brand", text), Candidate { id: 2 })}"
+    == "1 beats 2 on lowest brand: \"{text}\" against no value"
+}
+
 fn expect_written_as_the_model_does(name: Str, low: Str, high: Str) {
   (a, b) = (with_text(1, name, low), with_text(2, name, high))
   (n, l, h) = (model.written(name), model.written(low), model.written(high))
