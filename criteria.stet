@@ -2,7 +2,7 @@
 
 part formulas, proofs/criteria
 
-import ./escaping { escaped, is_one_line, is_written_between }
+import ./escaping { escaped, is_plain_line, is_written_between }
 
 // A place where one of the query's words was found.
 pub data Hit {
@@ -49,7 +49,7 @@ pub type Criterion =
 
 Criterion is Shown {
   fn text(self) -> Text {
-    claim is_one_line(result)
+    claim is_plain_line(result)
     claim if self is :highest(name) { is_written_between(result, "highest ", name, "") }
     claim if self is :lowest(name) { is_written_between(result, "lowest ", name, "") }
 

@@ -3,7 +3,7 @@
 part proofs/decisions
 
 import ./criteria { Candidate, Criterion, Hit, Value, are_same_hits, is_interpretation }
-import ./escaping { escaped, is_one_line, is_written_between }
+import ./escaping { escaped, is_plain_line, is_written_between }
 import ./interpretations { Interpretations }
 import ./rules { best_points, best_score, survivors, ties, wins_on }
 
@@ -228,36 +228,36 @@ fn win(winner: Ranked, loser: Ranked, index: Size, criterion: Criterion) -> Deci
 
 Decision is Shown {
   fn text(self) -> Text {
-    claim is_one_line(result)
+    claim is_plain_line(result)
 
-    proof escaping.printable_ascii_is_one_line(signed_decimal(@winner))
-    proof escaping.printable_ascii_is_one_line(signed_decimal(@loser))  // Both ids are numbers.
+    proof escaping.printable_ascii_is_plain(signed_decimal(@winner))
+    proof escaping.printable_ascii_is_plain(signed_decimal(@loser))  // Both ids are numbers.
     reason = "{@reason}"
-    proof escaping.parts_make_one_line("{@winner}", " beats ", "{@loser}", " on ", reason)
+    proof escaping.parts_make_a_plain_line("{@winner}", " beats ", "{@loser}", " on ", reason)
     "{@winner} beats {@loser} on {reason}"
   }
 }
 
 Reason is Shown {
   fn text(self) -> Text {
-    claim is_one_line(result)
+    claim is_plain_line(result)
 
     :better_score(difference) = self else return "lower id, after a tie on every criterion"
     winner = score_text(difference.winner_score)
     loser = score_text(difference.loser_score)
     criterion = "{difference.criterion}"
-    proof escaping.parts_make_one_line(criterion, ": ", winner, " against ", loser)
+    proof escaping.parts_make_a_plain_line(criterion, ": ", winner, " against ", loser)
     "{criterion}: {winner} against {loser}"
   }
 }
 
 fn score_text(score: Value?) -> Text {
-  claim is_one_line(result)
+  claim is_plain_line(result)
   claim if score is some(:text(text)) { is_written_between(result, `"`, text, `"`) }
 
   match score {
     some(:number(number)) => {
-      proof escaping.printable_ascii_is_one_line(signed_decimal(number))
+      proof escaping.printable_ascii_is_plain(signed_decimal(number))
       "{number}"
     }
     some(:text(text)) => "\"{escaped(text)}\""

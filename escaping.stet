@@ -4,7 +4,7 @@
 part proofs/escaping
 
 internal fn escaped(text: Str) -> Text {
-  claim is_one_line(result), read_back(result) == some(text.bytes)
+  claim is_plain_line(result), read_back(result) == some(text.bytes)
 
   var written = ""
   for c in text.chars {
@@ -19,7 +19,7 @@ internal fn escaped(text: Str) -> Text {
 }
 
 fn escaped_char(c: Char) -> Text {
-  claim is_one_line(result), read_back(result) == some(utf8_of(Int(c)))
+  claim is_plain_line(result), read_back(result) == some(utf8_of(Int(c)))
 
   match c {
     '"' => `\"`
@@ -35,12 +35,22 @@ fn escaped_char(c: Char) -> Text {
   }
 }
 
-// Whether a text has no line break of any kind, and no other control character.
-internal spec fn is_one_line(text: [u8]) -> Bool {
+// Whether a text has no line break of any kind, no other control character, and no hidden mark.
+internal spec fn is_plain_line(text: [u8]) -> Bool {
   opaque
   is_utf8(text) and every code in utf8_chars(text) {
-    code >= 0x20 and not (0x7f <= code <= 0x9f) and code != 0x2028 and code != 0x2029
+    code >= 0x20
+      and not (0x7f <= code <= 0x9f)
+      and code != 0x2028
+      and code != 0x2029
+      and not is_hidden_mark(code)
   }
+}
+
+// Whether a character sets the direction of the text around it, or is a space with no width.
+spec fn is_hidden_mark(code: Int) -> Bool {
+  sets_direction = code is 0x61c | 0x200e | 0x200f | 0x202a..=0x202e | 0x2066..=0x2069
+  sets_direction or code is 0x200b | 0x2060 | 0xfeff
 }
 
 // The text that a reader gets by undoing the escapes. It's none if there's a broken escape, or a

@@ -145,13 +145,22 @@ pub fn shown_list(
 // How a sentence writes a text or a name.
 pub fn written(text: Str) -> Text { text.char_list().map(c => written_char(c)).join("") }
 
+const hidden_marks: List<Int> = [
+  0x061c, 0x200b, 0x200e, 0x200f, 0x202a, 0x202b, 0x202c, 0x202d, 0x202e, 0x2060, 0x2066, 0x2067,
+  0x2068, 0x2069, 0xfeff,
+]
+
 fn written_char(c: Char) -> Text {
   code = Int(c)
   for (special, letter) in [(0x22, `"`), (0x5c, `\`), (0x0a, "n"), (0x0d, "r"), (0x09, "t")] {
     if code == special { return "\\{letter}" }
   }
 
-  if code < 0x20 or 0x7f <= code < 0xa0 or code == 0x2028 or code == 0x2029 {
+  if code < 0x20
+      or 0x7f <= code < 0xa0
+      or code == 0x2028
+      or code == 0x2029
+      or hidden_marks.has(code) {
     return "\\u\{{code.to_radix(16)}}"
   }
 

@@ -3,17 +3,17 @@
 part of escaping
 
 // A decision and a reason each have five parts.
-internal proof fn parts_make_one_line(a: [u8], b: [u8], c: [u8], d: [u8], e: [u8]) {
-  require is_one_line(a), is_one_line(b), is_one_line(c), is_one_line(d), is_one_line(e)
-  claim is_one_line(a + b + c + d + e)
+internal proof fn parts_make_a_plain_line(a: [u8], b: [u8], c: [u8], d: [u8], e: [u8]) {
+  require is_plain_line(a), is_plain_line(b), is_plain_line(c), is_plain_line(d), is_plain_line(e)
+  claim is_plain_line(a + b + c + d + e)
 }
 
-internal proof fn printable_ascii_is_one_line(text: [u8]) {
+internal proof fn printable_ascii_is_plain(text: [u8]) {
   require every byte in text { ' ' <= byte <= '~' }
   decreases text.size
-  claim is_one_line(text)
+  claim is_plain_line(text)
 
-  if text.size > 0 { printable_ascii_is_one_line(text[1..]) }
+  if text.size > 0 { printable_ascii_is_plain(text[1..]) }
 }
 
 proof fn readings_join(a: [u8], b: [u8]) {
