@@ -13,7 +13,7 @@
 7. Every call ends, and none panics.
 8. A result's shown hits earn all of its scores, and no other choice that does so has fewer typos, or as few typos and more closeness at a reach of 8.
 9. Those two preferences only choose hits. They change no order, score, `Difference` or count in `scored`, and only a page's own results pay for them.
-10. A decision's sentence is always one line, and two different texts are never written alike.
+10. A decision's sentence is always one line, with none of the invisible characters that README.md says are escaped. Two different texts are never written with the same bytes.
 11. Across all pages, each family shows its best members, as many as the cap allows, so no product vanishes and none goes over the cap.
 12. A cap changes no result's scores or hits, and no decision between two candidates. Nobody borrows anything from a sibling.
 13. A result's hidden count, and the length of the shown list, count the whole search. An empty page gives that length too.

@@ -133,9 +133,9 @@ A `Decision` prints as one line, whatever a seller put in a text, so it can go i
 1 beats 2 on lowest size: "24\"" against "24#"
 ```
 
-A text is in quotes. Its quotes, backslashes, line feeds, carriage returns and tabs are written as `\"`, `\\`, `\n`, `\r` and `\t`. Each other character from U+0000 to U+001F and from U+007F to U+009F, and also U+2028 and U+2029, is written by its number in lowercase hex, such as `\u{1b}`. Every other character stays as it is. An attribute's name is written the same way, with no quotes around it.
+A text is in quotes. Its quotes, backslashes, line feeds, carriage returns and tabs are written as `\"`, `\\`, `\n`, `\r` and `\t`. Each other character from U+0000 to U+001F and from U+007F to U+009F, and also U+2028 and U+2029, is written by its number in lowercase hex, such as `\u{1b}`. So are these invisible ones, some of which can make a log viewer show a line backward: U+061C, U+200B, U+200E, U+200F, U+202A to U+202E, U+2060, U+2066 to U+2069, and U+FEFF. Every other character stays as it is, including the joiners U+200C and U+200D. An attribute's name is written the same way, with no quotes around it.
 
-That's only the wording. Texts are compared by their own bytes, and scores and a `Difference` hold the true values.
+That's only the wording. Texts are compared by their own bytes, and scores and a `Difference` hold the true values. Two different texts can still look alike, as when one has a joiner, or a Cyrillic letter in place of a Latin one.
 
 ## Speed
 A criterion is only worked out for the tied groups that reach the page, and a candidate's choices of hits are never listed one by one. With three words and the five criteria above, test/large.stet finds the first page of 10,000 candidates in about 5 ms, and of a million in under a second. One text with a million hits also takes under a second.
@@ -162,7 +162,7 @@ formulas.stet restates the table of criteria without calling the code, and rules
 - `rank` scores a candidate on a criterion only if it's on the page, or has tied with one of the page's results on every earlier criterion.
 - `scored` has a count for each criterion, and they add up to the number of scorings that it took to find the page. Each result is then scored once more, to choose its hits, and that isn't counted.
 - Between criteria, a tied candidate holds at most two links for each hit that it holds, at any reach. (A link records that two close hits may be chosen together.) A scoring repeats the earlier criteria only for a candidate that would have held more.
-- A decision's sentence is one line, with none of the control characters that Sentences lists. Changing either text, or the attribute's name, changes the sentence's bytes. Two texts can still look alike, since characters such as a zero-width space or a right-to-left override aren't escaped.
+- A decision's sentence is one line, with none of the control characters or invisible ones that Sentences says are escaped. Changing either text, or the attribute's name, changes the sentence's bytes, though it may look the same.
 
 rules.stet defines families and the shown list too. For `rank_capped` and `explain_capped`, on any input:
 - They refuse just what Variants says, in that order.

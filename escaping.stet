@@ -1,5 +1,5 @@
 // How a text that came from outside is written in a sentence, so that it can't pass for more of the
-// sentence, or for another line of a log.
+// sentence or for another line of a log, or turn the rest of the line backward.
 
 part proofs/escaping
 
@@ -27,11 +27,23 @@ fn escaped_char(c: Char) -> Text {
     '\n' => `\n`
     '\r' => `\r`
     '\t' => `\t`
-    '\u{0}'..='\u{1f}' | '\u{7f}'..='\u{9f}' | '\u{2028}' | '\u{2029}' => "\\u\{{Int(c).hex(1)}}"
+    _ if is_written_by_number(c) => "\\u\{{Int(c).hex(1)}}"
     else => {
       proof plain_bytes_read_back(utf8_of(Int(c)))
       "{c}"
     }
+  }
+}
+
+fn is_written_by_number(c: Char) -> Bool {
+  match c {
+    // Control characters and line breaks.
+    '\u{0}'..='\u{1f}' | '\u{7f}'..='\u{9f}' | '\u{2028}' | '\u{2029}' => true
+    // Marks that set the direction of the text around them.
+    '\u{61c}' | '\u{200e}' | '\u{200f}' | '\u{202a}'..='\u{202e}' | '\u{2066}'..='\u{2069}' => true
+    // Spaces with no width. U+200C and U+200D are left out, since ordinary writing needs them.
+    '\u{200b}' | '\u{2060}' | '\u{feff}' => true
+    else => false
   }
 }
 

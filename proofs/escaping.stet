@@ -1,4 +1,4 @@
-// Why a text that's built from pieces is one line, and reads back, if each piece does.
+// Why a text that's built from pieces is a plain line, and reads back, if each piece does.
 
 part of escaping
 
