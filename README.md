@@ -69,6 +69,14 @@ A word may have many hits, and a candidate is judged on just one for each word. 
 
 You'll usually want `:words` before `:typos`. A word that wasn't found has no typos, so with typos first, a product that matches nothing beats a full match with one typo. Put it before `:match_position` too, or for "iphone case", a plain "case" beats "slim iphone case".
 
+If your products' names begin with what the product is, put field importance next, then match position, and then closeness:
+
+```stet
+[:words, :typos, :field_importance([title, description]), :match_position, :closeness(8), :lowest("price")]
+```
+
+For "iphone case", that puts "iphone case" and "iphone 15 case" ahead of "screen wipe that fits in any iphone case". With closeness before match position, the wipe beats "iphone 15 case". Without field importance before them, it also gets position 0 from a description that begins with those words. The cost is that an earlier first word beats the exact phrase: "iphone charger with travel case" beats "slim iphone case", on match position 0 against 1.
+
 Where several choices tie on all of your criteria, a result shows one with the fewest typos, and among those, one with the most closeness at a reach of 8. So even with just `[:words, :lowest("price")]`, "socks" highlights the last word of "sacks and socks", and "wool socks" highlights the phrase in "wool hat and wool socks". This adds no score, and never separates two candidates. Your criteria come first, so a misspelling that earned a score is still the hit that's shown.
 
 One word of a text can stand for two words of the query. If you report the "red" of "red socks" for both words of "red bed", the second with a typo, then both count as matched. If you don't want that, report that place for only one of the words.

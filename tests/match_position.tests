@@ -59,6 +59,43 @@ test "match position chooses who stands for a family, and says why another is mi
     and "{why}" == "3 beats 1 on match position: 1 against 6"
 }
 
+// The order that README.md advises for shops whose names begin with what the product is.
+const advised: List<Criterion> = [
+  :words,
+  :typos,
+  :field_importance([0, 1]),
+  :match_position,
+  :closeness(8),
+  :lowest("price"),
+]
+
+test "in the advised order, neither a late phrase nor a description beats a name's first word" {
+  candidates = [
+    // screen wipe that fits in any iphone case, whose description begins with "iphone case"
+    product(1, [[at(6), at(0, field: 1)], [at(7), at(1, field: 1)]], 200),
+    // iphone 15 case
+    product(2, [[at(0)], [at(2)]], 2000),
+    // iphone leather case, a slim and very light iphone case
+    product(3, [[at(0), at(8)], [at(2), at(9)]], 2500),
+    // iphone case
+    product(4, [[at(0)], [at(1)]], 3000),
+  ]
+
+  page = rank_all(advised, candidates)
+  expect ids(page) == [4, 2, 3, 1]
+  expect sentences(page.decisions) == [
+    "4 beats 2 on word closeness: 8 against 7",
+    "2 beats 3 on lowest price: 2000 against 2500",
+    "3 beats 1 on match position: 0 against 6",
+  ]
+}
+
+test "in the advised order, an earlier first word beats the exact phrase" {
+  slim = product(5, [[at(1)], [at(2)]])     // slim iphone case
+  charger = product(6, [[at(0)], [at(4)]])  // iphone charger with travel case
+  expect "{explain(advised, slim, charger)}" == "6 beats 5 on match position: 0 against 1"
+}
+
 test "only the first of the query's words that was found counts" {
   // The search is for "red wool socks".
   candidates = [
