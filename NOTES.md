@@ -1,7 +1,7 @@
 # Notes
 
 ## Open questions about the spec
-- Should match position count a hit that an earlier criterion has ruled out? Its ticket says that a word's earliest place counts, but rule 2 says that a result is judged on one choice of hits. Rule 2 is kept, so it's the earliest place among the choices that the earlier criteria left. For "socks" in "sacks and socks", typos and then match position give 0 typos and position 2, and not position 0.
+None.
 
 ## Rules that must always hold
 1. A later criterion never overturns an earlier one.
@@ -20,6 +20,7 @@
 14. Asking why an id is missing scores only its family. The answer agrees with the pages: it's shown, or else it loses to its family's last shown member.
 15. A cap never hides a candidate whose family attribute is missing or the empty text, and such a candidate hides nobody.
 16. A long reach doesn't multiply the memory that each tied candidate holds, whatever its text.
+17. Match position is the earliest place among the choices that the earlier criteria left. For "socks" in "sacks and socks", typos and then match position give 0 typos and position 2.
 
 ## Other rules
 - One word of a text may stand for two words of the query, if the caller reports it for both. Both count as matched, and the pair earns no closeness.

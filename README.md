@@ -65,6 +65,8 @@ They can come in any order, and more than once. Candidates that tie on all of th
 | `:match_position` | A lower position, as you numbered it, for the first of the query's words that has a hit. The later words don't count, and all fields are alike. If that word has several hits, it's the earliest that the criteria before this one have kept. A candidate with no hits has no score, and comes last. |
 | `:highest(name)`, `:lowest(name)` | A higher or lower attribute. A value is a whole `:number`, such as cents or tenths of a star, or a `:text`, which is compared by its bytes. In both directions, numbers come before texts, and candidates without the attribute come last. |
 
+Give prices as numbers. Prices that are given as texts go by their bytes, so by lowest price, "1400" comes before "900".
+
 A word may have many hits, and a candidate is judged on just one for each word. Each criterion keeps only the choices that are best for it, and the next picks among those. So with typos before closeness, a misspelled word can't earn closeness if the right spelling is also there. Match position works the same way: for "socks" in "sacks and socks", it's 2 if typos come before it, and 0, with a typo, if they come after.
 
 You'll usually want `:words` before `:typos`. A word that wasn't found has no typos, so with typos first, a product that matches nothing beats a full match with one typo. Put it before `:match_position` too, or for "iphone case", a plain "case" beats "slim iphone case".

@@ -1,4 +1,5 @@
 # Reviews
+The owner has since settled every question below. Items 3 and 5 and the memory bug are mended, item 1 is a rule in NOTES.md, and README.md gives advice on 2, 10 and 12. The rest stay as they are.
 
 ## 2027-01-07, at 9c4c60d
 No bug found.

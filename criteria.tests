@@ -65,6 +65,10 @@ test "numbers come before texts and missing attributes come last, in both direct
   expect_order(:highest("a"), [most, :number(0), least, :text("b"), :text("a"), :text(""), none])
 }
 
+test "prices that are given as texts go by their bytes" {
+  expect_order(:lowest("price"), [:text("1400"), :text("900")])
+}
+
 fn expect_order(criterion: Criterion, scores: [Value?]) {
   for i, a in scores {
     for j, b in scores { expect criterion.prefers(a, b) == (i < j) }
