@@ -198,4 +198,4 @@ These are only tested:
 
 An offset, a limit or a cap is a `Size`, from 0 to 2^56. That range is checked in your code, where it makes the call. So are the two limits of 2^31, where it builds a `Candidate` or a `:field_importance`. Unless the compiler can prove them there, that's a check at run time, which panics if it fails. So test a number that comes from outside first, as with `Size.of(offset)`. A program that says `must not panic` or `must only panic explicitly` has to test the sizes of those lists too.
 
-slow/strict_caller.sh checks that a program which says `must not panic` and `must terminate` can add the package and call it. It takes over a minute, so `stet test --scripts` doesn't run it. Run it from this folder after you change the code or a claim.
+`stet test --scripts` runs test/strict_caller.sh, which checks that a program that says `must not panic` can add the package and make each call. To be quick, it adds a copy without the package's own `must` lines. slow/strict_caller.sh is the full check: it adds the package as it is, says `must terminate` too, and prints each refusal. It takes over a minute, so run it yourself from this folder after you change the code or a claim.
