@@ -62,8 +62,6 @@ pub fn input_order_changes_no_capped_page(
     )
   }
 
-  prove every i in 0..a.decisions.size { a.decisions[i] == b.decisions[i] }
-
   a.results == b.results and a.decisions == b.decisions and a.total == b.total
 }
 

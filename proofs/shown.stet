@@ -29,7 +29,6 @@ internal proof fn family_places_follow_the_order(search: Search, a: Candidate, b
   claim (search.place_in_family(a) < search.place_in_family(b)) == beats(search.criteria, a, b)
   claim (search.place_in_family(a) == search.place_in_family(b)) == (a.id == b.id)
 
-  filter_keeps_ids_unique(search.candidates, other => are_one_family(search.attribute, other, b))
   members_share_a_family(search, b)
   places_follow_the_order(search.criteria, family_of(search.candidates, search.attribute, b), a, b)
 }
@@ -84,7 +83,6 @@ internal proof fn a_blank_stands_alone(search: Search, blank: Candidate) {
   }
 
   prove not beats(search.criteria, blank, blank)
-  prove search.place_in_family(blank) == 0
 }
 
 internal proof fn a_blank_moves_nobody(before: Search, after: Search) {
