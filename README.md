@@ -171,7 +171,7 @@ formulas.stet restates the table of criteria without calling the code, and rules
 - The order of the candidates, of a word's hits and of the attributes changes no result, shown hit, decision or refusal. Nor does repeating a hit.
 - `rank` scores a candidate on a criterion only if it's on the page, or has tied with one of the page's results on every earlier criterion.
 - `scored` has a count for each criterion, and they add up to the number of scorings that it took to find the page. Each result is then scored once more, to choose its hits, and that isn't counted.
-- Between criteria, a tied candidate holds at most two links for each hit that it holds, at any reach. (A link records that two close hits may be chosen together.) A scoring repeats the earlier criteria only for a candidate that would have held more.
+- Between criteria, a tied candidate holds at most two links for each hit that it holds, at any reach. (A link records that two close hits may be chosen together.) A scoring keeps a candidate's choices unless they have more links than that, and only repeats the earlier criteria for one whose choices weren't kept.
 - A decision's sentence is one line, with none of the control characters or invisible ones that Sentences says are escaped. Changing either text, or the attribute's name, changes the sentence's bytes, though it may look the same.
 
 rules.stet defines families and the shown list too. For `rank_capped` and `explain_capped`, on any input:
