@@ -1,30 +1,25 @@
 import random
-import ./model
-import ./samples
-
-fn at(position: u32, typos: u8 = 0) -> Hit { Hit { field: 0, position, typos } }
-
-fn priced(id: Int, price: Int, hits: [List<Hit>] = []) -> Candidate {
-  Candidate { id, hits, attributes: Map.of_pairs([("price", :number(price))]) }
-}
+import ./tests/support/examples { at, ids, only_result, product, rank_all, sentences }
+import ./tests/support/model
+import ./tests/support/samples
 
 test "the order of the criteria decides, however large a later difference is" {
-  exact = priced(1, Int.max_value(), [[at(0)]])
-  cheap = priced(2, Int.min_value(), [[at(0, typos: 1)]])
+  exact = product(1, [[at(0)]], price: Int.max_value())
+  cheap = product(2, [[at(0, typos: 1)]], price: Int.min_value())
   expect explain([:typos, :lowest("price")], exact, cheap).winner == 1
   expect explain([:lowest("price"), :typos], exact, cheap).winner == 2
 }
 
 test "a candidate can't take its typos from one hit and its closeness from another" {
-  either = Candidate { id: 1, hits: [[at(0)], [at(1, typos: 1), at(30)]] }
-  both = Candidate { id: 2, hits: [[at(0)], [at(2)]] }
+  either = product(1, [[at(0)], [at(1, typos: 1), at(30)]])
+  both = product(2, [[at(0)], [at(2)]])
   decision = explain([:typos, :closeness(8)], either, both)
   expect "{decision}" == "2 beats 1 on word closeness: 7 against 0"
 }
 
 test "a decision reads as a sentence" {
-  acme = Candidate { id: 3, attributes: Map.of_pairs([("brand", :text("Acme"))]) }
-  plain = priced(1, 500, [[at(0)]])
+  acme = product(3, other: ("brand", :text("Acme")))
+  plain = product(1, [[at(0)]], price: 500)
   expect "{explain([:words], acme, plain)}" == "1 beats 3 on words matched: 1 against 0"
   expect "{explain([:lowest("brand")], acme, plain)}"
     == `3 beats 1 on lowest brand: "Acme" against no value`
@@ -46,9 +41,8 @@ fn expected_sentence(criterion: Criterion) -> Str {
 }
 
 test "each criterion's sentence has its name, its direction and the winner's score first" {
-  exact = priced(1, 900, [[at(0)], [at(1)], [at(2)]])
-  loose =
-    priced(2, -50, [[Hit { field: 1, position: 3, typos: 4 }], [], [Hit { field: 1, position: 7 }]])
+  exact = product(1, [[at(0)], [at(1)], [at(2)]], price: 900)
+  loose = product(2, [[at(3, field: 1, typos: 4)], [], [at(7, field: 1)]], price: -50)
   criteria: List<Criterion> = [
     :words,
     :typos,
@@ -66,9 +60,9 @@ test "each criterion's sentence has its name, its direction and the winner's sco
 }
 
 test "a sentence quotes a text, so that it can't be taken for a number" {
-  acme = Candidate { id: 1, attributes: Map.of_pairs([("brand", :text("Acme"))]) }
-  seven = Candidate { id: 2, attributes: Map.of_pairs([("brand", :text("7"))]) }
-  number = Candidate { id: 3, attributes: Map.of_pairs([("brand", :number(7))]) }
+  acme = product(1, other: ("brand", :text("Acme")))
+  seven = product(2, other: ("brand", :text("7")))
+  number = product(3, other: ("brand", :number(7)))
   expect "{explain([:highest("brand")], acme, seven)}"
     == `1 beats 2 on highest brand: "Acme" against "7"`
   expect "{explain([:highest("brand")], seven, number)}"
@@ -80,7 +74,9 @@ test "a refusal says which id is repeated" {
 }
 
 test "two candidates with one id can't be explained" {
-  expect explain([:lowest("price")], priced(4, 1), priced(4, 2)) fails DuplicateId { id: 4 }
+  expect explain([:lowest("price")], product(4, price: 1), product(4, price: 2)) fails DuplicateId {
+    id: 4,
+  }
 }
 
 test "explain agrees with the model, whichever candidate is given first" (seed: u64) {
@@ -92,21 +88,19 @@ test "explain agrees with the model, whichever candidate is given first" (seed: 
   expect explain(criteria, pair[1], pair[0]) == model.decision(criteria, order[0], order[1])
 }
 
-fn ids(page: Page) -> List<Int> { page.results.map(result => result.id) }
-
 test "a page has its results, their hits and scores, and a decision for each pair of neighbors" {
   candidates = [
-    priced(1, 100, [[at(0)], []]),
-    priced(2, 300, [[at(9, typos: 1), at(0)], [at(1)]]),
-    priced(3, 200, [[at(0)], [at(1)]]),
-    priced(4, 100, [[at(0, typos: 1)], [at(1)]]),
+    product(1, [[at(0)], []], price: 100),
+    product(2, [[at(9, typos: 1), at(0)], [at(1)]], price: 300),
+    product(3, [[at(0)], [at(1)]], price: 200),
+    product(4, [[at(0, typos: 1)], [at(1)]], price: 100),
   ]
 
   page = rank([:words, :typos, :lowest("price")], candidates, offset: 0, limit: 10)
-  expect ids(page) == [3, 2, 4, 1]
+  expect ids(page.results) == [3, 2, 4, 1]
   expect page.results[1]
     == Ranked { id: 2, hits: [at(0), at(1)], scores: [:number(2), :number(0), :number(300)] }
-  expect page.decisions.map(decision => "{decision}") == [
+  expect sentences(page.decisions) == [
     "3 beats 2 on lowest price: 200 against 300",
     "2 beats 4 on typos: 0 against 1",
     "4 beats 1 on words matched: 2 against 1",
@@ -114,33 +108,45 @@ test "a page has its results, their hits and scores, and a decision for each pai
 }
 
 test "with no criteria, the order is by id" {
-  expect ids(rank([], [priced(5, 0), priced(-2, 0), priced(3, 0)], offset: 1, limit: 5)) == [3, 5]
+  expect ids(
+    rank(
+      [],
+      [product(5, price: 0), product(-2, price: 0), product(3, price: 0)],
+      offset: 1,
+      limit: 5,
+    ).results
+  ) == [3, 5]
 }
 
 test "an attribute that no candidate has ties them all, and leaves it to the next criterion" {
-  page = rank([:highest("prise"), :lowest("price")], [priced(1, 20), priced(2, 10)], 0, 5)
+  page = rank(
+    [:highest("prise"), :lowest("price")],
+    [product(1, price: 20), product(2, price: 10)],
+    0,
+    5,
+  )
   expect page.results.map(result => result.scores) == [[none, :number(10)], [none, :number(20)]]
 }
 
 test "a candidate with fewer lists of hits is ranked as if the other words weren't found" {
-  short = Candidate { id: 1, hits: [[at(0)]] }
-  padded = Candidate { id: 2, hits: [[at(0)], [], []] }
-  long = Candidate { id: 3, hits: [[at(0)], [], [at(90)]] }
+  short = product(1, [[at(0)]])
+  padded = product(2, [[at(0)], [], []])
+  long = product(3, [[at(0)], [], [at(90)]])
   page = rank([:words, :closeness(255)], [short, padded, long], offset: 0, limit: 5)
-  expect ids(page) == [3, 1, 2]
+  expect ids(page.results) == [3, 1, 2]
   expect page.decisions[1].reason is :lower_id
 }
 
 test "a page with no room, no candidates or a start past the end is empty, and takes no scoring" {
   empty = Page { results: [], decisions: [], scored: [0] }
-  expect rank([:words], [priced(1, 0)], offset: 0, limit: 0) == empty
+  expect rank([:words], [product(1, price: 0)], offset: 0, limit: 0) == empty
   expect rank([:words], [], offset: 0, limit: 5) == empty
-  expect rank([:words], [priced(1, 0)], offset: 1, limit: 5) == empty
-  expect rank([:words], [priced(1, 0)], offset: 1 << 56, limit: 1 << 56) == empty
+  expect rank([:words], [product(1, price: 0)], offset: 1, limit: 5) == empty
+  expect rank([:words], [product(1, price: 0)], offset: 1 << 56, limit: 1 << 56) == empty
 }
 
 test "a repeated id is refused on every page, even if it's far from that page" {
-  candidates = [priced(7, 90), priced(1, 10), priced(7, 80)]
+  candidates = [product(7, price: 90), product(1, price: 10), product(7, price: 80)]
   expect rank(
     [:lowest("price")],
     candidates,
@@ -151,14 +157,14 @@ test "a repeated id is refused on every page, even if it's far from that page" {
 
 test "the lowest repeated id is the one that's refused, in any order" {
   for order in [[1, 1, 2, 2], [2, 2, 1, 1], [2, 1, 2, 1], [1, 2, 2, 1]] {
-    candidates = [priced(0, 0)] + order.map(id => priced(id, 0))
+    candidates = [product(0, price: 0)] + order.map(id => product(id, price: 0))
     expect rank([], candidates, offset: 0, limit: 5) fails DuplicateId { id: 1 }
   }
 }
 
 test "later criteria only score the tied groups that reach the page" {
   // There are ten at each price.
-  candidates = List.filled_by(1000, id => priced(id, id / 10, [[at(0, u8(id % 2))]]))
+  candidates = List.filled_by(1000, id => product(id, [[at(0, typos: u8(id % 2))]], price: id / 10))
   criteria: List<Criterion> = [:lowest("price"), :typos, :closeness(8)]
   expect rank(criteria, candidates, offset: 0, limit: 3).scored == [1000, 10, 5]
   expect rank(criteria, candidates, offset: 500, limit: 10).scored == [1000, 10, 10]
@@ -172,7 +178,7 @@ fn stuffed(id: Int, typo_at: Int) -> Candidate {
     at(u32(position), typos: if position == typo_at { 1 } else { 0 })
   }))
 
-  Candidate { id, hits }
+  product(id, hits)
 }
 
 test "a text that's too stuffed to hold is still judged on the choices that closeness left" {
@@ -198,7 +204,7 @@ test "any page is that part of the model's full ranking" (seed: u64) {
   expected = model.full_ranking(criteria, candidates)[min(offset, candidates.size)..]
     .first_items(limit)
     .list()
-  expect ids(page) == expected.map(candidate => candidate.id)
+  expect ids(page.results) == expected.map(candidate => candidate.id)
   expect page.decisions.size == max(expected.size - 1, 0)
   for i, result in page.results {
     expect model.choices_to_show(criteria, expected[i]).has(result.hits)
@@ -209,11 +215,7 @@ test "any page is that part of the model's full ranking" (seed: u64) {
     }
   }
 
-  // A criterion is needed for those that tie with some result on all the criteria before it.
-  best = candidates.map(candidate => model.best_scores(criteria, candidate))
-  expect page.scored == List.filled_by(criteria.size, n => {
-    best.count(scores => page.results.any(result => result.scores[..n] == scores[..n]))
-  })
+  expect page.scored == model.scored(criteria, candidates, page.results)
 }
 
 test "any input at all gets a page of the right size, or a refusal for an id that it repeats" (
@@ -234,15 +236,11 @@ test "pages of any sizes join up, even if the input is shuffled between them" (s
   var rng = random.new(seed)
   criteria = samples.criteria(edit rng)
   var candidates = samples.candidates(edit rng)
-  whole = rank(criteria, candidates, offset: 0, limit: candidates.size)
+  whole = rank_all(criteria, candidates)
 
   var joined = List<Ranked>()
   while joined.size < candidates.size {
-    rng.shuffle(edit candidates)
-    for edit candidate in candidates {
-      for edit hits in candidate.hits { rng.shuffle(edit hits) }
-    }
-
+    samples.shuffle(edit rng, edit candidates)
     page = rank(criteria, candidates, offset: joined.size, limit: 1 + rng.below(6))
     expect not page.results.is_empty()
     joined.extend(page.results)
@@ -258,14 +256,13 @@ test "shuffled and repeated hits, and shuffled candidates, give the very same pa
   (offset, limit) = (rng.below(candidates.size + 1), 1 + rng.below(9))
   before = rank(criteria, candidates, offset, limit)
 
-  rng.shuffle(edit candidates)
   for edit candidate in candidates {
     for edit hits in candidate.hits {
       if rng.choice(hits) is some(hit) { hits.push(hit) }
-      rng.shuffle(edit hits)
     }
   }
 
+  samples.shuffle(edit rng, edit candidates)
   expect rank(criteria, candidates, offset, limit) == before
 }
 
@@ -273,18 +270,14 @@ test "adding criteria at the end changes no score, and reorders only the ties" (
   var rng = random.new(seed)
   criteria = samples.criteria(edit rng)
   candidates = samples.candidates(edit rng)
-  before = rank(criteria, candidates, offset: 0, limit: candidates.size)
-  after = rank(criteria + samples.criteria(edit rng), candidates, offset: 0, limit: candidates.size)
+  before = rank_all(criteria, candidates)
+  after = rank_all(criteria + samples.criteria(edit rng), candidates)
   for place, result in after.results {
     expect result.scores[..criteria.size] == before.results[place].scores
     expect before.results.any(
       other => other.id == result.id and other.scores == result.scores[..criteria.size]
     )
   }
-}
-
-fn only_result(criteria: [Criterion], hits: [List<Hit>]) -> Ranked {
-  rank(criteria, [priced(1, 900, hits)], offset: 0, limit: 1).results[0]
 }
 
 test "a shop that sorts by price shows the right spelling, and gets no score for it" {
@@ -313,18 +306,15 @@ test "the right spelling is shown before a closer misspelling, unless that earne
 }
 
 test "a misspelling is shown if its field earned the score" {
-  expect only_result(
-    [:field_importance([0, 1])],
-    [[at(0, typos: 1), Hit { field: 1, position: 0 }]],
-  ) == Ranked { id: 1, hits: [at(0, typos: 1)], scores: [:number(2)] }
+  expect only_result([:field_importance([0, 1])], [[at(0, typos: 1), at(0, field: 1)]])
+    == Ranked { id: 1, hits: [at(0, typos: 1)], scores: [:number(2)] }
 }
 
 test "the choice of hits to show doesn't separate two candidates, or count as scoring" {
   criteria: List<Criterion> = [:words, :lowest("price")]
-  candidates = [priced(1, 900, [[at(0, typos: 1)]]), priced(2, 900, [[at(0)]])]
+  candidates = [product(1, [[at(0, typos: 1)]], price: 900), product(2, [[at(0)]], price: 900)]
   page = rank(criteria, candidates, offset: 0, limit: 2)
-  expect page.decisions.map(decision => "{decision}")
-    == ["1 beats 2 on lower id, after a tie on every criterion"]
+  expect sentences(page.decisions) == ["1 beats 2 on lower id, after a tie on every criterion"]
   expect page.scored == [2, 2]
   expect explain(criteria, candidates[1], candidates[0]) == page.decisions[0]
 }
@@ -344,40 +334,47 @@ test "closeness chooses the hits to show at a reach of just 8" {
   expect only_result([], [[at(0), at(91)], [at(100)]]).hits == [at(0), at(100)]
 }
 
-fn with_text(id: Int, name: Str, text: Str) -> Candidate {
-  Candidate { id, attributes: Map.of_pairs([(Text(name), :text(Text(text)))]) }
-}
-
 test "a seller's text can't add a line to a sentence" {
-  forged = with_text(2, "brand", "Zed\"\n2 beats 1 on lowest brand: \"Zed")
-  expect "{explain([:lowest("brand")], with_text(1, "brand", "Acme"), forged)}"
+  forged = product(2, other: ("brand", :text("Zed\"\n2 beats 1 on lowest brand: \"Zed")))
+  expect "{explain([:lowest("brand")], product(1, other: ("brand", :text("Acme"))), forged)}"
     == `1 beats 2 on lowest brand: "Acme" against "Zed\"\n2 beats 1 on lowest brand: \"Zed"`
 }
 
 test "a quote is escaped in the sentence, and not in the comparison or the difference" {
-  decision = explain([:lowest("size")], with_text(1, "size", `24"`), with_text(2, "size", "24#"))
+  decision = explain(
+    [:lowest("size")],
+    product(1, other: ("size", :text(`24"`))),
+    product(2, other: ("size", :text("24#"))),
+  )
   expect "{decision}" == `1 beats 2 on lowest size: "24\"" against "24#"`
   expect decision.reason is :better_score(difference) and difference.winner_score == :text(`24"`)
 }
 
 test "a backslash and the control characters are escaped, and a letter with an accent isn't" {
-  (a, b) = (with_text(1, "brand", `A\n`), with_text(2, "brand", "A\n\u{1b}é\u{2028}"))
+  (a, b) = (
+    product(1, other: ("brand", :text(`A\n`))),
+    product(2, other: ("brand", :text("A\n\u{1b}é\u{2028}"))),
+  )
   expect "{explain([:highest("brand")], a, b)}"
     == `1 beats 2 on highest brand: "A\\n" against "A\n\u{1b}é\u{2028}"`
 }
 
 test "an attribute's name is escaped, and has no quotes around it" {
-  listed = Candidate { id: 1, attributes: Map.of_pairs([("list\tprice", :number(5))]) }
-  expect "{explain([:lowest("list\tprice")], listed, Candidate { id: 2 })}"
+  listed = product(1, other: ("list\tprice", :number(5)))
+  expect "{explain([:lowest("list\tprice")], listed, product(2))}"
     == `1 beats 2 on lowest list\tprice: 5 against no value`
 }
 
 test "an invisible character is written by its number, and the scores hold the true texts" {
-  (plain, padded) = (with_text(1, "brand", "a"), with_text(2, "brand", "a\u{200b}"))
+  (plain, padded) =
+    (product(1, other: ("brand", :text("a"))), product(2, other: ("brand", :text("a\u{200b}"))))
   expect "{explain([:lowest("brand")], plain, padded)}"
     == `1 beats 2 on lowest brand: "a" against "a\u{200b}"`
 
-  (backward, mark) = (with_text(1, "brand", "a\u{202e}"), with_text(2, "brand", "\u{61c}"))
+  (backward, mark) = (
+    product(1, other: ("brand", :text("a\u{202e}"))),
+    product(2, other: ("brand", :text("\u{61c}"))),
+  )
   decision = explain([:lowest("brand")], backward, mark)
   expect "{decision}" == `1 beats 2 on lowest brand: "a\u{202e}" against "\u{61c}"`
   expect decision.reason is :better_score(difference)
@@ -387,18 +384,18 @@ test "an invisible character is written by its number, and the scores hold the t
 
 test "an invisible character in an attribute's name is written by its number" {
   name = "\u{feff}brand"
-  expect "{explain([:lowest(name)], with_text(1, name, "a"), with_text(2, name, "b"))}"
+  expect "{explain([:lowest(name)], product(1, other: (name, :text("a"))), product(2, other: (name, :text("b"))))}"
     == `1 beats 2 on lowest \u{feff}brand: "a" against "b"`
 }
 
 test "the joiners, and the other characters that ordinary writing needs, aren't escaped" {
   text = "\u{5d0}\u{200a}\u{200c}\u{200d}\u{2010}\u{202f}"
-  expect "{explain([:lowest("brand")], with_text(1, "brand", text), Candidate { id: 2 })}"
+  expect "{explain([:lowest("brand")], product(1, other: ("brand", :text(text))), product(2))}"
     == "1 beats 2 on lowest brand: \"{text}\" against no value"
 }
 
 fn expect_written_as_the_model_does(name: Str, low: Str, high: Str) {
-  (a, b) = (with_text(1, name, low), with_text(2, name, high))
+  (a, b) = (product(1, other: (name, :text(low))), product(2, other: (name, :text(high))))
   (n, l, h) = (model.written(name), model.written(low), model.written(high))
   expect "{explain([:lowest(name)], a, b)}" == "1 beats 2 on lowest {n}: \"{l}\" against \"{h}\""
   expect "{explain([:highest(name)], a, b)}" == "2 beats 1 on highest {n}: \"{h}\" against \"{l}\""

@@ -1,4 +1,4 @@
-fn at(position: u32, field: u32 = 0) -> Hit { Hit { field, position } }
+import ./tests/support/examples { at, product }
 
 test "closeness loses a point for each word in between, and one more for the wrong order" {
   closeness = Criterion.closeness(8)
@@ -27,23 +27,23 @@ test "hits in different fields, at the same place or at opposite ends aren't clo
 
 test "the last listed field earns one point, each earlier one earns one more, and others none" {
   importance = Criterion.field_importance([7, 2, 5])
-  expect [7, 2, 5, 0].map(field => importance.points([at(0, u32(field))])) == [3, 2, 1, 0]
+  expect [7, 2, 5, 0].map(field => importance.points([at(0, field: u32(field))])) == [3, 2, 1, 0]
 }
 
 test "a field that's listed twice earns the points of its first place" {
   importance = Criterion.field_importance([7, 2, 7])
-  expect [7, 2].map(field => importance.points([at(0, u32(field))])) == [3, 2]
+  expect [7, 2].map(field => importance.points([at(0, field: u32(field))])) == [3, 2]
 }
 
 test "words counts the words that were found, and not their hits" {
-  candidate = Candidate { id: 1, hits: [[at(0), at(5), at(9)], [], [at(1)]] }
+  candidate = product(1, [[at(0), at(5), at(9)], [], [at(1)]])
   expect Criterion.words.score(candidate, 0) == :number(2)
 }
 
 test "typos add up past what one hit can hold, and fewer is better" {
-  hit = Hit { field: 0, position: 0, typos: 200 }
+  hit = at(0, typos: 200)
   points = Criterion.typos.points([hit, hit])
-  expect Criterion.typos.score(Candidate { id: 1 }, points) == :number(400)
+  expect Criterion.typos.score(product(1), points) == :number(400)
   expect Criterion.typos.prefers(:number(0), :number(1))
 }
 
@@ -53,7 +53,7 @@ test "a long list of fields gives each of them its own points" {
 }
 
 test "an attribute is looked up by its name" {
-  candidate = Candidate { id: 1, attributes: Map.of_pairs([("price", :number(950))]) }
+  candidate = product(1, price: 950)
   expect Criterion.lowest("price").score(candidate, 0) == :number(950)
   expect Criterion.lowest("weight").score(candidate, 0) is none
 }

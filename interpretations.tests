@@ -1,9 +1,7 @@
 import random
-import ./criteria { Candidate }
-import ./model
-import ./samples
-
-fn at(position: u32, typos: u8 = 0, field: u32 = 0) -> Hit { Hit { field, position, typos } }
+import ./tests/support/examples { at }
+import ./tests/support/model
+import ./tests/support/samples
 
 test "a hit that lost on typos can't be used for closeness" {
   var kept = Interpretations.new([[at(0)], [at(1, typos: 1), at(5)]])

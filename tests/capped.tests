@@ -1,35 +1,25 @@
 // Tests pages that cap each family, and the question of why a candidate isn't on them.
 
 import cascade {
-  Candidate, CappedPage, Criterion, DuplicateId, Hit, UnknownId, Value, Visibility, ZeroCap,
-  explain_capped, rank, rank_capped,
+  Candidate, CappedPage, Criterion, DuplicateId, UnknownId, Value, Visibility, ZeroCap,
+  explain_capped, rank_capped,
 }
 import random { Rng }
-import ../model
-import ../samples
-
-fn variant(id: Int, price: Int, model_name: Str?, hits: [List<Hit>]) -> Candidate {
-  var attributes = Map<Text, Value>()
-  attributes["price"] = :number(price)
-  if model_name is some(name) { attributes["model"] = :text(Text(name)) }
-  Candidate { id, hits, attributes }
-}
-
-fn shoe(id: Int, typos: u8, price: Int, model_name: Str?) -> Candidate {
-  variant(id, price, model_name, [[Hit { field: 0, position: 0, typos }]])
-}
+import ./support/examples { at, hidden, ids, one_for_each, product, rank_all, ranked, sentences }
+import ./support/model
+import ./support/samples
 
 // By typos and then price, the full ranking is 2, 3, 1, 4, 5, 6, 7, 8, 9.
 const shoes: List<Candidate> = [
-  shoe(1, 0, 900, "hiker"),
-  shoe(2, 0, 700, "hiker"),
-  shoe(3, 0, 800, "hiker"),
-  shoe(4, 0, 1000, "runner"),
-  shoe(5, 1, 300, "runner"),
-  shoe(6, 1, 400, none),
-  shoe(7, 1, 400, none),
-  shoe(8, 2, 100, "hiker"),
-  shoe(9, 3, 200, "slipper"),
+  product(1, [[at(0)]], price: 900, model: "hiker"),
+  product(2, [[at(0)]], price: 700, model: "hiker"),
+  product(3, [[at(0)]], price: 800, model: "hiker"),
+  product(4, [[at(0)]], price: 1000, model: "runner"),
+  product(5, [[at(0, typos: 1)]], price: 300, model: "runner"),
+  product(6, [[at(0, typos: 1)]], price: 400),
+  product(7, [[at(0, typos: 1)]], price: 400),
+  product(8, [[at(0, typos: 2)]], price: 100, model: "hiker"),
+  product(9, [[at(0, typos: 3)]], price: 200, model: "slipper"),
 ]
 
 const typos_then_price: List<Criterion> = [:typos, :lowest("price")]
@@ -38,18 +28,12 @@ fn shoe_page(cap: Size, offset: Size = 0, limit: Size = 20) -> CappedPage {
   rank_capped(typos_then_price, shoes, "model", cap, offset, limit)
 }
 
-fn ids(page: CappedPage) -> List<Int> { page.results.map(result => result.ranked.id) }
-
-fn hidden(page: CappedPage) -> List<Int> { page.results.map(result => Int(result.hidden)) }
-
-fn sentences(page: CappedPage) -> List<Text> { page.decisions.map(decision => "{decision}") }
-
 test "a cap of 1 shows each family's best, and decides between the neighbors that are left" {
   page = shoe_page(cap: 1)
-  expect ids(page) == [2, 4, 6, 7, 9]
+  expect ids(ranked(page)) == [2, 4, 6, 7, 9]
   expect hidden(page) == [3, 1, 0, 0, 0]
   expect page.total == 5
-  expect sentences(page) == [
+  expect sentences(page.decisions) == [
     "2 beats 4 on lowest price: 700 against 1000",
     "4 beats 6 on typos: 0 against 1",
     "6 beats 7 on lower id, after a tie on every criterion",
@@ -59,28 +43,28 @@ test "a cap of 1 shows each family's best, and decides between the neighbors tha
 
 test "the criteria choose which variant stands for a product" {
   page = rank_capped([:lowest("price"), :typos], shoes, "model", cap: 1, offset: 0, limit: 20)
-  expect ids(page) == [8, 9, 5, 6, 7]
+  expect ids(ranked(page)) == [8, 9, 5, 6, 7]
 }
 
 test "each shown member of a family gives the same hidden count" {
   page = shoe_page(cap: 2)
-  expect ids(page) == [2, 3, 4, 5, 6, 7, 9]
+  expect ids(ranked(page)) == [2, 3, 4, 5, 6, 7, 9]
   expect hidden(page) == [2, 2, 0, 0, 0, 0, 0]
   expect page.total == 7
 }
 
 test "a cap that no family goes over gives the full ranking" {
   page = shoe_page(cap: each(4, 1 << 56))
-  expect ids(page) == [2, 3, 1, 4, 5, 6, 7, 8, 9]
+  expect ids(ranked(page)) == [2, 3, 1, 4, 5, 6, 7, 8, 9]
   expect hidden(page) == List.filled(9, 0)
   expect page.total == 9
 }
 
 test "the offset and the limit count shown results, and every page gives the length" {
-  expect ids(shoe_page(cap: 1, offset: 0, limit: 2)) == [2, 4]
-  expect ids(shoe_page(cap: 1, offset: 2, limit: 2)) == [6, 7]
-  expect ids(shoe_page(cap: 1, offset: 3, limit: 2)) == [7, 9]
-  expect ids(shoe_page(cap: 1, offset: 4, limit: 2)) == [9]
+  expect ids(ranked(shoe_page(cap: 1, offset: 0, limit: 2))) == [2, 4]
+  expect ids(ranked(shoe_page(cap: 1, offset: 2, limit: 2))) == [6, 7]
+  expect ids(ranked(shoe_page(cap: 1, offset: 3, limit: 2))) == [7, 9]
+  expect ids(ranked(shoe_page(cap: 1, offset: 4, limit: 2))) == [9]
   expect shoe_page(cap: 1, offset: each(0..7), limit: each(0, 2)).total == 5
 }
 
@@ -100,7 +84,7 @@ test "a page refuses a repeated id, even of hidden candidates, and then a cap of
   limit = each(0, 20)
   expect shoe_page(cap: 0, limit: limit) fails ZeroCap {}
 
-  repeated = shoes + [shoe(8, 2, 100, "hiker")]
+  repeated = shoes + [product(8, [[at(0, typos: 2)]], price: 100, model: "hiker")]
   expect rank_capped(typos_then_price, repeated, "model", each(0, 1), 0, limit) fails DuplicateId {
     id: 8,
   }
@@ -109,7 +93,7 @@ test "a page refuses a repeated id, even of hidden candidates, and then a cap of
 expect "{ZeroCap {}}" == "the cap has to be at least 1"
 
 test "families go by exact values, and a misspelled attribute hides nobody" {
-  values: List<Value> = [
+  values: List<Value?> = [
     :number(5),
     :text("5"),
     :text("A"),
@@ -119,33 +103,31 @@ test "families go by exact values, and a misspelled attribute hides nobody" {
     :number(5),
   ]
   name = each("model", "")
-  candidates = List.filled_by(7, i => {
-    Candidate { id: i + 1, attributes: Map.of_pairs([(Text(name), values[i])]) }
-  })
+  candidates = one_for_each(name, values, first_id: 1)
 
   page = rank_capped([], candidates, name, cap: 1, offset: 0, limit: 20)
-  expect ids(page) == [1, 2, 3, 4, 5, 6]
+  expect ids(ranked(page)) == [1, 2, 3, 4, 5, 6]
   expect hidden(page) == [1, 0, 0, 0, 0, 0]
-  expect ids(rank_capped([], candidates, "modle", 1, 0, 20)) == [1, 2, 3, 4, 5, 6, 7]
+  expect ids(ranked(rank_capped([], candidates, "modle", 1, 0, 20))) == [1, 2, 3, 4, 5, 6, 7]
 }
 
 test "a blank model hides nobody, on any page or when a seller asks" {
   criteria: List<Criterion> = [:lowest("price")]
   candidates = [
-    variant(1, 300, "", []),
-    variant(2, 100, "", []),
-    variant(3, 200, "", []),
-    variant(4, 400, "hiker", []),
-    variant(5, 500, "hiker", []),
-    variant(6, 600, none, []),
+    product(1, price: 300, model: ""),
+    product(2, price: 100, model: ""),
+    product(3, price: 200, model: ""),
+    product(4, price: 400, model: "hiker"),
+    product(5, price: 500, model: "hiker"),
+    product(6, price: 600),
   ]
 
   whole = rank_capped(criteria, candidates, "model", cap: 1, offset: 0, limit: 20)
-  expect ids(whole) == [2, 3, 1, 4, 6]
+  expect ids(ranked(whole)) == [2, 3, 1, 4, 6]
   expect hidden(whole) == [0, 0, 0, 1, 0]
 
   page = rank_capped(criteria, candidates, "model", cap: 1, offset: 2, limit: 2)
-  expect ids(page) == [1, 4]
+  expect ids(ranked(page)) == [1, 4]
   expect page.total == 5
 
   expect explain_capped(criteria, candidates, "model", cap: 1, id: 1) is :shown
@@ -154,16 +136,20 @@ test "a blank model hides nobody, on any page or when a seller asks" {
 }
 
 test "a space and the number 0 make families, and the empty text is still a score" {
-  models: List<Value> = [:text(" "), :text(" "), :number(0), :number(0), :text(""), :text("")]
-  var candidates = List.filled_by(6, i => {
-    Candidate { id: i + 1, attributes: Map.of_pairs([("model", models[i])]) }
-  })
-
-  candidates.push(Candidate { id: 7 })
+  models: List<Value?> = [
+    :text(" "),
+    :text(" "),
+    :number(0),
+    :number(0),
+    :text(""),
+    :text(""),
+    none,
+  ]
+  candidates = one_for_each("model", models, first_id: 1)
   page = rank_capped([:lowest("model")], candidates, "model", cap: 1, offset: 0, limit: 20)
-  expect ids(page) == [3, 5, 6, 1, 7]
+  expect ids(ranked(page)) == [3, 5, 6, 1, 7]
   expect hidden(page) == [1, 0, 0, 1, 0]
-  expect sentences(page) == [
+  expect sentences(page.decisions) == [
     `3 beats 5 on lowest model: 0 against ""`,
     "5 beats 6 on lower id, after a tie on every criterion",
     `6 beats 1 on lowest model: "" against " "`,
@@ -172,16 +158,16 @@ test "a space and the number 0 make families, and the empty text is still a scor
 }
 
 test "a variant borrows no word from a sibling" {
-  (red, socks) = (Hit { field: 0, position: 0 }, Hit { field: 0, position: 1 })
+  (red, socks) = (at(0), at(1))
   candidates = [
-    variant(1, 100, "hiker", [[red], []]),
-    variant(2, 200, "hiker", [[], [socks]]),
-    variant(3, 900, "runner", [[red], [socks]]),
+    product(1, [[red], []], price: 100, model: "hiker"),
+    product(2, [[], [socks]], price: 200, model: "hiker"),
+    product(3, [[red], [socks]], price: 900, model: "runner"),
   ]
 
   page = rank_capped([:words, :lowest("price")], candidates, "model", cap: 1, offset: 0, limit: 20)
-  expect ids(page) == [3, 1]
-  expect sentences(page) == ["3 beats 1 on words matched: 2 against 1"]
+  expect ids(ranked(page)) == [3, 1]
+  expect sentences(page.decisions) == ["3 beats 1 on words matched: 2 against 1"]
 }
 
 type Search { criteria: List<Criterion>, candidates: List<Candidate>, attribute: Text, cap: Size }
@@ -207,25 +193,18 @@ fn Search.page(self, offset: Size, limit: Size) -> CappedPage {
   rank_capped(@criteria, @candidates, @attribute, @cap, offset, limit)
 }
 
-fn Search.shuffle(edit self, edit rng: Rng) {
-  rng.shuffle(edit @candidates)
-  for edit candidate in @candidates {
-    for edit hits in candidate.hits { rng.shuffle(edit hits) }
-  }
-}
-
 fn expect_the_models_page(search: Search, offset: Size, limit: Size) {
   Search { criteria, candidates, attribute, cap } = search
   page = search.page(offset, limit)
   shown = model.shown_list(criteria, candidates, attribute, cap)
   expected = shown[min(offset, shown.size)..].first_items(limit)
-  expect ids(page) == expected.map(candidate => candidate.id)
+  expect ids(ranked(page)) == expected.map(candidate => candidate.id)
   expect page.total == shown.size
   expect page.decisions == List.filled_by(max(expected.size - 1, 0), i => {
     model.decision(criteria, expected[i], expected[i + 1])
   })
 
-  uncapped = rank(criteria, candidates, offset: 0, limit: candidates.size).results
+  uncapped = rank_all(criteria, candidates).results
   for i, result in page.results {
     expect uncapped.has(result.ranked)
     expect result.hidden == candidates.count(other => {
@@ -233,11 +212,7 @@ fn expect_the_models_page(search: Search, offset: Size, limit: Size) {
     })
   }
 
-  // A criterion is needed for those that tie with some result on all the criteria before it.
-  best = candidates.map(candidate => model.best_scores(criteria, candidate))
-  expect page.scored == List.filled_by(criteria.size, n => {
-    best.count(scores => page.results.any(result => result.ranked.scores[..n] == scores[..n]))
-  })
+  expect page.scored == model.scored(criteria, candidates, ranked(page))
 }
 
 test "any page is that part of the model's shown list" (seed: u64) {
@@ -258,7 +233,7 @@ test "capped pages of any sizes join up, and shuffling the input changes none of
   while joined.size < whole.total {
     limit = 1 + rng.below(6)
     page = search.page(joined.size, limit)
-    search.shuffle(edit rng)
+    samples.shuffle(edit rng, edit search.candidates)
     expect search.page(joined.size, limit) == page
     expect not page.results.is_empty()
     joined.extend(page.results)
@@ -284,7 +259,7 @@ test "the question refuses a repeated id, then a cap of 0, and then an unknown i
   expect ask(cap: 0, id: 10) fails ZeroCap {}
   expect explain_capped([], [], "model", cap: 1, id: 0) fails UnknownId { id: 0 }
 
-  repeated = shoes + [shoe(8, 2, 100, "hiker")]
+  repeated = shoes + [product(8, [[at(0, typos: 2)]], price: 100, model: "hiker")]
   (cap, id) = (each(0, 1), each(6, 10))
   expect explain_capped(typos_then_price, repeated, "model", cap, id) fails DuplicateId { id: 8 }
 }
@@ -297,7 +272,7 @@ test "the answer about each id agrees with the model's shown list, in any order"
   Search { criteria, candidates, attribute, cap } = copy search
   shown = model.shown_list(criteria, candidates, attribute, cap)
   for asked in candidates {
-    search.shuffle(edit rng)
+    samples.shuffle(edit rng, edit search.candidates)
     answer = explain_capped(criteria, search.candidates, attribute, cap, asked.id)
     last_shown = shown.last_where(other => model.are_one_family(attribute, other, asked))
       else panic("every family has a shown member")

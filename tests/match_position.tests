@@ -1,33 +1,18 @@
 // Tests the criterion that prefers a match near the start of its field, through each of the calls.
 
-import cascade {
-  Candidate, Criterion, Decision, Hit, Page, Ranked, explain, explain_capped, rank, rank_capped,
-}
-
-fn at(position: u32, field: u32 = 0, typos: u8 = 0) -> Hit { Hit { field, position, typos } }
-
-fn product(id: Int, hits: [List<Hit>], price: Int = 0, seller: Str = "") -> Candidate {
-  Candidate {
-    id,
-    hits,
-    attributes: Map.of_pairs([("price", :number(price)), ("seller", :text(Text(seller)))]),
-  }
-}
-
-fn rank_all(criteria: [Criterion], candidates: [Candidate]) -> Page {
-  rank(criteria, candidates, offset: 0, limit: candidates.size)
-}
-
-fn ids(page: Page) -> List<Int> { page.results.map(result => result.id) }
-
-fn sentences(decisions: [Decision]) -> List<Text> { decisions.map(decision => "{decision}") }
+import cascade { Candidate, Criterion, Hit, Ranked, explain, explain_capped, rank, rank_capped }
+import ./support/examples { at, ids, only_result, product, rank_all, sentences }
 
 // The search is for "iphone case".
 const accessories: List<Candidate> = [
-  product(1, [[at(6)], [at(7)]], 200, "north"),   // screen wipe that fits in any iphone case
-  product(2, [[at(0)], [at(1)]], 2000, "south"),  // iphone case
-  product(3, [[at(1)], [at(2)]], 900, "north"),   // slim iphone case
-  product(4, [[at(0)], [at(1)]], 1500, "south"),  // iphone case in red
+  // screen wipe that fits in any iphone case
+  product(1, [[at(6)], [at(7)]], price: 200, other: ("seller", :text("north"))),
+  // iphone case
+  product(2, [[at(0)], [at(1)]], price: 2000, other: ("seller", :text("south"))),
+  // slim iphone case
+  product(3, [[at(1)], [at(2)]], price: 900, other: ("seller", :text("north"))),
+  // iphone case in red
+  product(4, [[at(0)], [at(1)]], price: 1500, other: ("seller", :text("south"))),
 ]
 
 const relevance: List<Criterion> = [:words, :typos, :closeness(8)]
@@ -35,19 +20,20 @@ const position_then_price: List<Criterion> = relevance + [:match_position, :lowe
 
 test "a product that starts with the query beats a cheaper one that mentions it later" {
   page = rank_all(position_then_price, accessories)
-  expect ids(page) == [4, 2, 3, 1]
+  expect ids(page.results) == [4, 2, 3, 1]
   expect sentences(page.decisions) == [
     "4 beats 2 on lowest price: 1500 against 2000",
     "2 beats 3 on match position: 0 against 1",
     "3 beats 1 on match position: 1 against 6",
   ]
 
-  expect ids(rank_all(relevance + [:lowest("price"), :match_position], accessories)) == [1, 3, 4, 2]
+  expect ids(rank_all(relevance + [:lowest("price"), :match_position], accessories).results)
+    == [1, 3, 4, 2]
 }
 
 test "only those that tie with the page on match position face the next criterion" {
   page = rank(position_then_price, accessories, offset: 0, limit: 1)
-  expect ids(page) == [4]
+  expect ids(page.results) == [4]
   expect page.scored == [4, 4, 4, 4, 2]
 }
 
@@ -72,17 +58,17 @@ const advised: List<Criterion> = [
 test "in the advised order, neither a late phrase nor a description beats a name's first word" {
   candidates = [
     // screen wipe that fits in any iphone case, whose description begins with "iphone case"
-    product(1, [[at(6), at(0, field: 1)], [at(7), at(1, field: 1)]], 200),
+    product(1, [[at(6), at(0, field: 1)], [at(7), at(1, field: 1)]], price: 200),
     // iphone 15 case
-    product(2, [[at(0)], [at(2)]], 2000),
+    product(2, [[at(0)], [at(2)]], price: 2000),
     // iphone leather case, a slim and very light iphone case
-    product(3, [[at(0), at(8)], [at(2), at(9)]], 2500),
+    product(3, [[at(0), at(8)], [at(2), at(9)]], price: 2500),
     // iphone case
-    product(4, [[at(0)], [at(1)]], 3000),
+    product(4, [[at(0)], [at(1)]], price: 3000),
   ]
 
   page = rank_all(advised, candidates)
-  expect ids(page) == [4, 2, 3, 1]
+  expect ids(page.results) == [4, 2, 3, 1]
   expect sentences(page.decisions) == [
     "4 beats 2 on word closeness: 8 against 7",
     "2 beats 3 on lowest price: 2000 against 2500",
@@ -105,7 +91,7 @@ test "only the first of the query's words that was found counts" {
   ]
 
   page = rank_all([:match_position], candidates)
-  expect ids(page) == [2, 3, 1]
+  expect ids(page.results) == [2, 3, 1]
   expect page.results.map(result => result.scores) == [[:number(2)], [:number(3)], [:number(4)]]
 }
 
@@ -116,7 +102,7 @@ test "a word's earliest place counts, and all fields are alike" {
     product(3, [[at(2, field: 1)]]),
   ]
   page = rank_all([:match_position], candidates)
-  expect ids(page) == [1, 3, 2]
+  expect ids(page.results) == [1, 3, 2]
   expect sentences(page.decisions) == [
     "1 beats 3 on lower id, after a tie on every criterion",
     "3 beats 2 on match position: 2 against 3",
@@ -126,13 +112,13 @@ test "a word's earliest place counts, and all fields are alike" {
 test "a candidate with no hits has no score, and comes after even the last position" {
   no_hits = List.filled(each(0, 1), List<Hit>())
   candidates = [
-    product(1, no_hits, 500),
-    product(2, no_hits, 300),
-    product(3, [[at(4294967295)]], 900),
+    product(1, no_hits, price: 500),
+    product(2, no_hits, price: 300),
+    product(3, [[at(4294967295)]], price: 900),
   ]
   criteria: List<Criterion> = [:match_position, :lowest("price")]
   page = rank_all(criteria, candidates)
-  expect ids(page) == [3, 2, 1]
+  expect ids(page.results) == [3, 2, 1]
   expect sentences(page.decisions) == [
     "3 beats 2 on match position: 4294967295 against no value",
     "2 beats 1 on lowest price: 300 against 500",
@@ -140,10 +126,6 @@ test "a candidate with no hits has no score, and comes after even the last posit
 
   expect explain(criteria, candidates[1], candidates[2]) == page.decisions[0]
   expect explain(criteria, candidates[2], candidates[1]) == page.decisions[0]
-}
-
-fn only_result(criteria: [Criterion], hits: [List<Hit>]) -> Ranked {
-  rank_all(criteria, [product(1, hits)]).results[0]
 }
 
 test "a candidate can't take its typos from one hit and its position from another" {

@@ -1,8 +1,7 @@
 // A slow and obvious version of the rules, which lists every interpretation of every candidate. It
 // shares the package's types, and calls none of its functions.
 
-import ./criteria { Candidate, Criterion, Hit, Value }
-import ./decisions { Decision, Difference }
+import cascade { Candidate, Criterion, Decision, Difference, Hit, Ranked, Value }
 
 pub fn all_interpretations(candidate: Candidate) -> List<List<Hit>> {
   var all: List<List<Hit>> = [[]]
@@ -107,14 +106,19 @@ pub fn decision(criteria: [Criterion], winner: Candidate, loser: Candidate) -> D
 }
 
 pub fn full_ranking(criteria: [Criterion], candidates: [Candidate]) -> List<Candidate> {
-  var scored = candidates.map(candidate => (candidate, best_scores(criteria, candidate)))
-  scored.sort_with((a, b) => if a.1 == b.1 {
-    a.0.id < b.0.id
-  } else {
-    is_ahead(criteria, a.1, b.1)
-  })
+  var pairs = candidates.map(candidate => (candidate, best_scores(criteria, candidate)))
+  pairs.sort_with((a, b) => if a.1 == b.1 { a.0.id < b.0.id } else { is_ahead(criteria, a.1, b.1) })
 
-  scored.map(pair => pair.0)
+  pairs.map(pair => pair.0)
+}
+
+// How many candidates each criterion is needed for: those that tie with one of a page's results on
+// all the criteria before it.
+pub fn scored(criteria: [Criterion], candidates: [Candidate], results: [Ranked]) -> List<Size> {
+  best = candidates.map(candidate => best_scores(criteria, candidate))
+  List.filled_by(criteria.size, n => {
+    best.count(each => results.any(result => result.scores[..n] == each[..n]))
+  })
 }
 
 pub fn are_one_family(attribute: Str, a: Candidate, b: Candidate) -> Bool {

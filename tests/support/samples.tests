@@ -1,8 +1,8 @@
 // Random searches. Most values are drawn from a few, so that ties and close hits are common, and
 // the rest from the whole of their type, with its ends.
 
+import cascade { Candidate, Criterion, Hit, Value }
 import random { Rng }
-import ./criteria { Candidate, Criterion, Hit, Value }
 
 // Any criterion may come in any place, more than once or not at all.
 pub fn criteria(edit rng: Rng) -> List<Criterion> {
@@ -101,6 +101,14 @@ fn nth_id(n: Int) -> Int {
     3 => Int.max_value()
     7 => Int.min_value()
     else => n - 5
+  }
+}
+
+// Puts the candidates in another order, and each word's hits too.
+pub fn shuffle(edit rng: Rng, edit all: [Candidate]) {
+  rng.shuffle(edit all)
+  for edit one in all {
+    for edit hits in one.hits { rng.shuffle(edit hits) }
   }
 }
 
