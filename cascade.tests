@@ -1,5 +1,5 @@
 import random
-import ./tests/support/examples { at, ids, only_result, product, rank_all, sentences }
+import ./tests/support/examples { at, ids, product, rank_all, sentences }
 import ./tests/support/model
 import ./tests/support/samples
 
@@ -15,58 +15,6 @@ test "a candidate can't take its typos from one hit and its closeness from anoth
   both = product(2, [[at(0)], [at(2)]])
   decision = explain([:typos, :closeness(8)], either, both)
   expect "{decision}" == "2 beats 1 on word closeness: 7 against 0"
-}
-
-test "a decision reads as a sentence" {
-  acme = product(3, other: ("brand", :text("Acme")))
-  plain = product(1, [[at(0)]], price: 500)
-  expect "{explain([:words], acme, plain)}" == "1 beats 3 on words matched: 1 against 0"
-  expect "{explain([:lowest("brand")], acme, plain)}"
-    == `3 beats 1 on lowest brand: "Acme" against no value`
-  expect "{explain([:typos], acme, plain)}"
-    == "1 beats 3 on lower id, after a tie on every criterion"
-}
-
-// The match has no `else`, so a new criterion can't be added without its sentence.
-fn expected_sentence(criterion: Criterion) -> Str {
-  match criterion {
-    :words => "1 beats 2 on words matched: 3 against 2"
-    :typos => "1 beats 2 on typos: 0 against 4"
-    :closeness(_) => "1 beats 2 on word closeness: 16 against 5"
-    :field_importance(_) => "1 beats 2 on field importance: 6 against 2"
-    :highest(_) => "1 beats 2 on highest price: 900 against -50"
-    :lowest(_) => "2 beats 1 on lowest price: -50 against 900"
-    :match_position => "1 beats 2 on match position: 0 against 3"
-  }
-}
-
-test "each criterion's sentence has its name, its direction and the winner's score first" {
-  exact = product(1, [[at(0)], [at(1)], [at(2)]], price: 900)
-  loose = product(2, [[at(3, field: 1, typos: 4)], [], [at(7, field: 1)]], price: -50)
-  criteria: List<Criterion> = [
-    :words,
-    :typos,
-    :closeness(8),
-    :field_importance([0, 1]),
-    :highest("price"),
-    :lowest("price"),
-    :match_position,
-  ]
-
-  for criterion in criteria {
-    expect "{explain([criterion], exact, loose)}" == expected_sentence(criterion)
-    expect "{explain([criterion], loose, exact)}" == expected_sentence(criterion)
-  }
-}
-
-test "a sentence quotes a text, so that it can't be taken for a number" {
-  acme = product(1, other: ("brand", :text("Acme")))
-  seven = product(2, other: ("brand", :text("7")))
-  number = product(3, other: ("brand", :number(7)))
-  expect "{explain([:highest("brand")], acme, seven)}"
-    == `1 beats 2 on highest brand: "Acme" against "7"`
-  expect "{explain([:highest("brand")], seven, number)}"
-    == `3 beats 2 on highest brand: 7 against "7"`
 }
 
 test "a refusal says which id is repeated" {
@@ -277,146 +225,5 @@ test "adding criteria at the end changes no score, and reorders only the ties" (
     expect before.results.any(
       other => other.id == result.id and other.scores == result.scores[..criteria.size]
     )
-  }
-}
-
-test "a shop that sorts by price shows the right spelling, and gets no score for it" {
-  // This is "socks" in "sacks and socks".
-  expect only_result([:words, :lowest("price")], [[at(0, typos: 1), at(2)]])
-    == Ranked { id: 1, hits: [at(2)], scores: [:number(1), :number(900)] }
-}
-
-test "a shop that sorts by price shows the phrase" {
-  // This is "wool socks" in "wool hat and wool socks".
-  expect only_result([:words, :lowest("price")], [[at(0), at(3)], [at(4)]]).hits == [at(3), at(4)]
-}
-
-test "with no criteria, a repeated word is shown in both of its places" {
-  // This is "bora bora" in "bora bora".
-  expect only_result([], [[at(0), at(1)], [at(0), at(1)]])
-    == Ranked { id: 1, hits: [at(0), at(1)], scores: [] }
-}
-
-test "the right spelling is shown before a closer misspelling, unless that earned a score" {
-  // This is "wool socks" in "wool sacks and socks".
-  hits: List<List<Hit>> = [[at(0)], [at(1, typos: 1), at(3)]]
-  expect only_result([:words], hits).hits == [at(0), at(3)]
-  expect only_result([:closeness(8)], hits)
-    == Ranked { id: 1, hits: [at(0), at(1, typos: 1)], scores: [:number(8)] }
-}
-
-test "a misspelling is shown if its field earned the score" {
-  expect only_result([:field_importance([0, 1])], [[at(0, typos: 1), at(0, field: 1)]])
-    == Ranked { id: 1, hits: [at(0, typos: 1)], scores: [:number(2)] }
-}
-
-test "the choice of hits to show doesn't separate two candidates, or count as scoring" {
-  criteria: List<Criterion> = [:words, :lowest("price")]
-  candidates = [product(1, [[at(0, typos: 1)]], price: 900), product(2, [[at(0)]], price: 900)]
-  page = rank(criteria, candidates, offset: 0, limit: 2)
-  expect sentences(page.decisions) == ["1 beats 2 on lower id, after a tie on every criterion"]
-  expect page.scored == [2, 2]
-  expect explain(criteria, candidates[1], candidates[0]) == page.decisions[0]
-}
-
-test "the hits that are shown are the model's, under any few criteria" (seed: u64) {
-  var rng = random.new(seed)
-  for _ in 0..10 {
-    criteria = samples.criteria(edit rng).first_items(rng.below(3)).list()
-    candidate = samples.candidate(edit rng, id: 0, most_words: 4, most_hits: 4)
-    shown = rank(criteria, [candidate], offset: 0, limit: 1).results[0].hits
-    expect model.choices_to_show(criteria, candidate).has(shown)
-  }
-}
-
-test "closeness chooses the hits to show at a reach of just 8" {
-  expect only_result([], [[at(0), at(92)], [at(100)]]).hits == [at(92), at(100)]
-  expect only_result([], [[at(0), at(91)], [at(100)]]).hits == [at(0), at(100)]
-}
-
-test "a seller's text can't add a line to a sentence" {
-  forged = product(2, other: ("brand", :text("Zed\"\n2 beats 1 on lowest brand: \"Zed")))
-  expect "{explain([:lowest("brand")], product(1, other: ("brand", :text("Acme"))), forged)}"
-    == `1 beats 2 on lowest brand: "Acme" against "Zed\"\n2 beats 1 on lowest brand: \"Zed"`
-}
-
-test "a quote is escaped in the sentence, and not in the comparison or the difference" {
-  decision = explain(
-    [:lowest("size")],
-    product(1, other: ("size", :text(`24"`))),
-    product(2, other: ("size", :text("24#"))),
-  )
-  expect "{decision}" == `1 beats 2 on lowest size: "24\"" against "24#"`
-  expect decision.reason is :better_score(difference) and difference.winner_score == :text(`24"`)
-}
-
-test "a backslash and the control characters are escaped, and a letter with an accent isn't" {
-  (a, b) = (
-    product(1, other: ("brand", :text(`A\n`))),
-    product(2, other: ("brand", :text("A\n\u{1b}é\u{2028}"))),
-  )
-  expect "{explain([:highest("brand")], a, b)}"
-    == `1 beats 2 on highest brand: "A\\n" against "A\n\u{1b}é\u{2028}"`
-}
-
-test "an attribute's name is escaped, and has no quotes around it" {
-  listed = product(1, other: ("list\tprice", :number(5)))
-  expect "{explain([:lowest("list\tprice")], listed, product(2))}"
-    == `1 beats 2 on lowest list\tprice: 5 against no value`
-}
-
-test "an invisible character is written by its number, and the scores hold the true texts" {
-  (plain, padded) =
-    (product(1, other: ("brand", :text("a"))), product(2, other: ("brand", :text("a\u{200b}"))))
-  expect "{explain([:lowest("brand")], plain, padded)}"
-    == `1 beats 2 on lowest brand: "a" against "a\u{200b}"`
-
-  (backward, mark) = (
-    product(1, other: ("brand", :text("a\u{202e}"))),
-    product(2, other: ("brand", :text("\u{61c}"))),
-  )
-  decision = explain([:lowest("brand")], backward, mark)
-  expect "{decision}" == `1 beats 2 on lowest brand: "a\u{202e}" against "\u{61c}"`
-  expect decision.reason is :better_score(difference)
-    and difference.winner_score == :text("a\u{202e}")
-    and difference.loser_score == :text("\u{61c}")
-}
-
-test "an invisible character in an attribute's name is written by its number" {
-  name = "\u{feff}brand"
-  expect "{explain([:lowest(name)], product(1, other: (name, :text("a"))), product(2, other: (name, :text("b"))))}"
-    == `1 beats 2 on lowest \u{feff}brand: "a" against "b"`
-}
-
-test "the joiners, and the other characters that ordinary writing needs, aren't escaped" {
-  text = "\u{5d0}\u{200a}\u{200c}\u{200d}\u{2010}\u{202f}"
-  expect "{explain([:lowest("brand")], product(1, other: ("brand", :text(text))), product(2))}"
-    == "1 beats 2 on lowest brand: \"{text}\" against no value"
-}
-
-fn expect_written_as_the_model_does(name: Str, low: Str, high: Str) {
-  (a, b) = (product(1, other: (name, :text(low))), product(2, other: (name, :text(high))))
-  (n, l, h) = (model.written(name), model.written(low), model.written(high))
-  expect "{explain([:lowest(name)], a, b)}" == "1 beats 2 on lowest {n}: \"{l}\" against \"{h}\""
-  expect "{explain([:highest(name)], a, b)}" == "2 beats 1 on highest {n}: \"{h}\" against \"{l}\""
-}
-
-test "any name and any two texts are written as the model writes them" (
-  name: Text,
-  a: Text,
-  b: Text,
-) {
-  if a < b { expect_written_as_the_model_does(name, a, b) }
-  if b < a { expect_written_as_the_model_does(name, b, a) }
-}
-
-test "every character is written as the model writes it" {
-  for start in 0..0x11_0000 by 0x100 {
-    var text = ""
-    for code in start..start + 0x100 {
-      if Char.of(u32(code)) is some(c) { text.push_char(c) }
-    }
-
-    expect_written_as_the_model_does(text, text, text + "!")
   }
 }

@@ -19,8 +19,7 @@ pub fn product(
   Candidate { id, hits, attributes }
 }
 
-// A product for each of an attribute's values, or for its absence. The ids count up from
-// `first_id`.
+// A product for each of these values of an attribute. The ids count up from `first_id`.
 pub fn one_for_each(attribute: Str, values: [Value?], first_id: Int = 0) -> List<Candidate> {
   List.filled_by(values.size, i => match values[i] {
     some(value) => product(first_id + i, other: (attribute, value))
