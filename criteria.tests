@@ -1,4 +1,7 @@
-import ./tests/support/examples { at, product }
+// Tests what each criterion scores, and which way it goes.
+
+import ./cascade { explain, rank }
+import ./tests/support/examples { at, ids, product, rank_all, sentences }
 
 test "closeness loses a point for each word in between, and one more for the wrong order" {
   closeness = Criterion.closeness(8)
@@ -73,4 +76,59 @@ fn expect_order(criterion: Criterion, scores: [Value?]) {
   for i, a in scores {
     for j, b in scores { expect criterion.prefers(a, b) == (i < j) }
   }
+}
+
+test "a candidate with fewer lists of hits is ranked as if the other words weren't found" {
+  short = product(1, [[at(0)]])
+  padded = product(2, [[at(0)], [], []])
+  long = product(3, [[at(0)], [], [at(90)]])
+  page = rank([:words, :closeness(255)], [short, padded, long], offset: 0, limit: 5)
+  expect ids(page.results) == [3, 1, 2]
+  expect page.decisions[1].reason is :lower_id
+}
+
+test "for match position, only the first of the query's words that was found counts" {
+  // The search is for "red wool socks".
+  candidates = [
+    product(1, [[at(4)], [at(0)], [at(1)]]),
+    product(2, [[], [at(2)], [at(3)]]),
+    product(3, [[], [], [at(3)]]),
+  ]
+
+  page = rank_all([:match_position], candidates)
+  expect ids(page.results) == [2, 3, 1]
+  expect page.results.map(result => result.scores) == [[:number(2)], [:number(3)], [:number(4)]]
+}
+
+test "for match position, a word's earliest place counts, and all fields are alike" {
+  candidates = [
+    product(1, [[at(7), at(2)]]),
+    product(2, [[at(3)]]),
+    product(3, [[at(2, field: 1)]]),
+  ]
+  page = rank_all([:match_position], candidates)
+  expect ids(page.results) == [1, 3, 2]
+  expect sentences(page.decisions) == [
+    "1 beats 3 on lower id, after a tie on every criterion",
+    "3 beats 2 on match position: 2 against 3",
+  ]
+}
+
+test "a candidate with no hits has no match position, and comes after even the last one" {
+  no_hits = List.filled(each(0, 1), List<Hit>())
+  candidates = [
+    product(1, no_hits, price: 500),
+    product(2, no_hits, price: 300),
+    product(3, [[at(4294967295)]], price: 900),
+  ]
+  criteria: List<Criterion> = [:match_position, :lowest("price")]
+  page = rank_all(criteria, candidates)
+  expect ids(page.results) == [3, 2, 1]
+  expect sentences(page.decisions) == [
+    "3 beats 2 on match position: 4294967295 against no value",
+    "2 beats 1 on lowest price: 300 against 500",
+  ]
+
+  expect explain(criteria, candidates[1], candidates[2]) == page.decisions[0]
+  expect explain(criteria, candidates[2], candidates[1]) == page.decisions[0]
 }

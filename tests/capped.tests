@@ -5,7 +5,10 @@ import cascade {
   explain_capped, rank_capped,
 }
 import random { Rng }
-import ./support/examples { at, hidden, ids, one_for_each, product, rank_all, ranked, sentences }
+import ./support/examples {
+  accessories, at, hidden, ids, one_for_each, position_then_price, product, rank_all, ranked,
+  sentences,
+}
 import ./support/model
 import ./support/samples
 
@@ -44,6 +47,14 @@ test "a cap of 1 shows each family's best, and decides between the neighbors tha
 test "the criteria choose which variant stands for a product" {
   page = rank_capped([:lowest("price"), :typos], shoes, "model", cap: 1, offset: 0, limit: 20)
   expect ids(ranked(page)) == [8, 9, 5, 6, 7]
+}
+
+test "match position chooses who stands for a family, and says why another is missing" {
+  page = rank_capped(position_then_price, accessories, "seller", cap: 1, offset: 0, limit: 20)
+  expect page.results.map(result => (result.ranked.id, Int(result.hidden))) == [(4, 1), (3, 1)]
+  expect sentences(page.decisions) == ["4 beats 3 on match position: 0 against 1"]
+  expect explain_capped(position_then_price, accessories, "seller", cap: 1, id: 1) is :hidden(why)
+    and "{why}" == "3 beats 1 on match position: 1 against 6"
 }
 
 test "each shown member of a family gives the same hidden count" {

@@ -44,3 +44,23 @@ pub fn sentences(decisions: [Decision]) -> List<Text> { decisions.map(decision =
 pub fn ranked(page: CappedPage) -> List<Ranked> { page.results.map(result => result.ranked) }
 
 pub fn hidden(page: CappedPage) -> List<Int> { page.results.map(result => Int(result.hidden)) }
+
+// The search is for "iphone case".
+pub const accessories: List<Candidate> = [
+  // screen wipe that fits in any iphone case
+  product(1, [[at(6)], [at(7)]], price: 200, other: ("seller", :text("north"))),
+  // iphone case
+  product(2, [[at(0)], [at(1)]], price: 2000, other: ("seller", :text("south"))),
+  // slim iphone case
+  product(3, [[at(1)], [at(2)]], price: 900, other: ("seller", :text("north"))),
+  // iphone case in red
+  product(4, [[at(0)], [at(1)]], price: 1500, other: ("seller", :text("south"))),
+]
+
+pub const position_then_price: List<Criterion> = [
+  :words,
+  :typos,
+  :closeness(8),
+  :match_position,
+  :lowest("price"),
+]
