@@ -43,6 +43,16 @@ test "words counts the words that were found, and not their hits" {
   expect Criterion.words.score(candidate, 0) == :number(2)
 }
 
+test "one word of a text counts for two words of the query, if it's reported for both" {
+  // The search is for "red bed".
+  bed = product(1, [[], [at(0)]])
+  red = product(2, [[at(0)], [at(0, typos: 1)]])
+  page = rank_all([:words, :typos, :closeness(8)], [bed, red])
+  expect sentences(page.decisions) == ["2 beats 1 on words matched: 2 against 1"]
+  expect page.results[0].scores == [:number(2), :number(1), :number(0)]
+  expect page.results[0].hits == [at(0), at(0, typos: 1)]
+}
+
 test "typos add up past what one hit can hold, and fewer is better" {
   hit = at(0, typos: 200)
   points = Criterion.typos.points([hit, hit])

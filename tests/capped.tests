@@ -64,6 +64,24 @@ test "each shown member of a family gives the same hidden count" {
   expect page.total == 7
 }
 
+test "a family's members aren't pulled together, and one can be hidden by its id alone" {
+  criteria: List<Criterion> = [:lowest("price")]
+  candidates = [
+    product(1, price: 100, model: "hiker"),
+    product(2, price: 200, model: "runner"),
+    product(3, price: 300, model: "hiker"),
+    product(4, price: 300, model: "hiker"),
+    product(5, price: 400, model: "runner"),
+  ]
+
+  page = rank_capped(criteria, candidates, "model", cap: 2, offset: 0, limit: 20)
+  expect ids(ranked(page)) == [1, 2, 3, 5]
+  expect hidden(page) == [1, 0, 1, 0]
+  expect page.total == 4
+  expect explain_capped(criteria, candidates, "model", cap: 2, id: 4) is :hidden(why)
+    and "{why}" == "3 beats 4 on lower id, after a tie on every criterion"
+}
+
 test "a cap that no family goes over gives the full ranking" {
   page = shoe_page(cap: each(4, 1 << 56))
   expect ids(ranked(page)) == [2, 3, 1, 4, 5, 6, 7, 8, 9]

@@ -2,7 +2,7 @@
 
 import cascade { Criterion, Hit, Ranked, explain, rank }
 import random
-import ./support/examples { at, only_result, product, sentences }
+import ./support/examples { at, only_result, product, rank_all, sentences }
 import ./support/model
 import ./support/samples
 
@@ -39,6 +39,15 @@ test "a misspelling is shown if its field earned the score" {
 test "closeness chooses the hits to show at a reach of just 8" {
   expect only_result([], [[at(0), at(92)], [at(100)]]).hits == [at(92), at(100)]
   expect only_result([], [[at(0), at(91)], [at(100)]]).hits == [at(0), at(100)]
+}
+
+test "a reach of 0 and an empty list of fields tie everyone, and the phrase is still highlighted" {
+  candidates = [product(1, [[at(0), at(3)], [at(4)]]), product(2, [[at(0)], [at(1)]])]
+  page = rank_all([:closeness(0), :field_importance([])], candidates)
+  expect page.results.map(result => result.scores)
+    == [[:number(0), :number(0)], [:number(0), :number(0)]]
+  expect sentences(page.decisions) == ["1 beats 2 on lower id, after a tie on every criterion"]
+  expect page.results[0].hits == [at(3), at(4)]
 }
 
 test "the choice of hits to show doesn't separate two candidates, or count as scoring" {

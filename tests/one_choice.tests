@@ -1,7 +1,7 @@
 // Tests that all of a candidate's scores come from one choice of its hits.
 
-import cascade { Candidate, Criterion, Hit, Ranked, explain, rank }
-import ./support/examples { at, only_result, product }
+import cascade { Candidate, Criterion, Hit, Ranked, explain, explain_capped, rank, rank_capped }
+import ./support/examples { at, hidden, only_result, product, ranked }
 
 test "a candidate can't take its typos from one hit and its closeness from another" {
   either = product(1, [[at(0)], [at(1, typos: 1), at(30)]])
@@ -41,17 +41,34 @@ fn stuffed(id: Int, typo_at: Int) -> Candidate {
     at(u32(position), typos: if position == typo_at { 1 } else { 0 })
   }))
 
-  product(id, hits)
+  product(id, hits, model: "hiker")
 }
 
+// Closeness needs the hits at 19 and 40, and any of those between them.
+const stuffed_texts: List<Candidate> = [
+  stuffed(1, typo_at: 19),
+  stuffed(2, typo_at: 40),
+  stuffed(3, typo_at: 20),
+]
+
 test "a text that's too stuffed to hold is still judged on the choices that closeness left" {
-  // Closeness needs the hits at 19 and 40, and any of those between them.
-  candidates = [stuffed(1, typo_at: 19), stuffed(2, typo_at: 40), stuffed(3, typo_at: 20)]
-  page = rank([:closeness(255), :words, :typos, :match_position], candidates, offset: 0, limit: 1)
+  criteria: List<Criterion> = [:closeness(255), :words, :typos, :match_position]
+  page = rank(criteria, stuffed_texts, offset: 0, limit: 1)
   expect page.scored == [3, 3, 3, 1]
   expect page.results[0] == Ranked {
     id: 3,
     hits: [at(19), at(39), at(40)],
     scores: [:number(491), :number(3), :number(0), :number(19)],
   }
+}
+
+test "a cap judges stuffed texts on those choices too, for a page and for a seller's question" {
+  criteria: List<Criterion> = [:closeness(255), :typos]
+  page = rank_capped(criteria, stuffed_texts, "model", cap: 1, offset: 0, limit: 20)
+  expect ranked(page)
+    == [Ranked { id: 3, hits: [at(19), at(39), at(40)], scores: [:number(491), :number(0)] }]
+  expect hidden(page) == [2]
+  expect page.scored == [3, 3]
+  expect explain_capped(criteria, stuffed_texts, "model", cap: 1, id: 2) is :hidden(why)
+    and "{why}" == "3 beats 2 on typos: 0 against 1"
 }

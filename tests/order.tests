@@ -15,6 +15,36 @@ test "the order of the criteria decides, however large a later difference is" {
   expect explain([:lowest("price"), :typos], exact, cheap).winner == 2
 }
 
+test "a criterion may come twice, and a difference says which of the two decided" {
+  candidates = [
+    product(1, [[at(0)], [at(5)]]),
+    product(2, [[at(0)], [at(3)]]),
+    product(3, [[at(1)], [at(0)]]),
+  ]
+
+  page = rank_all([:closeness(2), :closeness(8)], candidates)
+  expect ids(page.results) == [3, 2, 1]
+  expect page.results.map(result => result.scores)
+    == [[:number(1), :number(7)], [:number(0), :number(6)], [:number(0), :number(4)]]
+  expect sentences(page.decisions)
+    == ["3 beats 2 on word closeness: 1 against 0", "2 beats 1 on word closeness: 6 against 4"]
+  expect page.decisions[0].reason is :better_score(first) and first.index == 0
+  expect page.decisions[1].reason is :better_score(second) and second.index == 1
+}
+
+test "with typos before words, a product that matches nothing beats a full match with a typo" {
+  candidates = [
+    product(1, [[at(0)], [at(1, typos: 1)]]),
+    product(2, [[], []]),
+    product(3, [[at(0)], []]),
+  ]
+
+  page = rank_all([:typos, :words], candidates)
+  expect ids(page.results) == [3, 2, 1]
+  expect sentences(page.decisions)
+    == ["3 beats 2 on words matched: 1 against 0", "2 beats 1 on typos: 0 against 1"]
+}
+
 test "with no criteria, the order is by id" {
   page = rank([], [product(5), product(-2), product(3)], offset: 1, limit: 5)
   expect ids(page.results) == [3, 5]

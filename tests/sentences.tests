@@ -1,7 +1,7 @@
 // Tests how a decision is worded. escapes.tests has the texts that need escaping.
 
 import cascade { Criterion, explain }
-import ./support/examples { at, product }
+import ./support/examples { at, product, rank_all, sentences }
 
 test "a decision reads as a sentence" {
   acme = product(3, other: ("brand", :text("Acme")))
@@ -53,4 +53,12 @@ test "a sentence quotes a text, so that it can't be taken for a number" {
     == `1 beats 2 on highest brand: "Acme" against "7"`
   expect "{explain([:highest("brand")], seven, number)}"
     == `3 beats 2 on highest brand: 7 against "7"`
+}
+
+test "the lowest and the highest ids are written in full" {
+  page = rank_all([], [product(Int.max_value()), product(0), product(Int.min_value())])
+  expect sentences(page.decisions) == [
+    "-9223372036854775808 beats 0 on lower id, after a tie on every criterion",
+    "0 beats 9223372036854775807 on lower id, after a tie on every criterion",
+  ]
 }
