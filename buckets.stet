@@ -8,7 +8,7 @@ import ./counting
 import ./criteria { Candidate, Criterion, Value }
 import ./decisions { are_survivors, surviving_choices }
 import ./families { are_family_numbers, count_members, size_says_who_is_shown }
-import ./interpretations { Interpretations }
+import ./choices { Choices }
 import ./rules { Search, beats, best_score, group_reaches, have_unique_ids, leads, place, ties }
 
 internal data Selection {
@@ -25,9 +25,9 @@ type Contender {
   bucket: Size = 0,
   // Its score on the latest criterion.
   score: Value? = none,
-  // The interpretations that earned it its bucket. They aren't built until a criterion needs them,
+  // The choices that earned it its bucket. They aren't built until a criterion needs them,
   // and if they're too large to hold, they're built again for the next one that does.
-  kept: Interpretations? = none,
+  kept: Choices? = none,
 }
   // All the tied candidates are held at once, so none may take more room for a longer reach.
   claim if @kept is some(kept) { kept.has_few_links() }
@@ -122,7 +122,7 @@ fn score_all(
   for edit contender in contenders { contender.face(criteria, level, candidates[contender.index]) }
 }
 
-// Scores a contender on criteria[level], and keeps only the interpretations that earn that score.
+// Scores a contender on criteria[level], and keeps only the choices that earn that score.
 fn Contender.face(edit self, criteria: [Criterion], level: Size, candidate: Candidate) {
   proved require level < criteria.size, is_current(self, criteria, level, candidate)
   claim is_current(self, criteria, level + 1, candidate)
@@ -133,7 +133,7 @@ fn Contender.face(edit self, criteria: [Criterion], level: Size, candidate: Cand
   // what they left was too large to hold.
   spec was_dropped = old @kept is none and criteria[..level].any(earlier => earlier.weighs_hits())
 
-  claim before Interpretations.keep_best(_, criterion) {
+  claim before Choices.keep_best(_, criterion) {
     criterion == criteria[level] or (was_dropped and criteria[..level].has(criterion))
   }
 
@@ -141,15 +141,15 @@ fn Contender.face(edit self, criteria: [Criterion], level: Size, candidate: Cand
     criterion == criteria[level] and identical(scored, candidate)
   }
 
-  claim Interpretations.keep_best.calls.size <= if was_dropped { level + 1 } else { 1 }
+  claim Choices.keep_best.calls.size <= if was_dropped { level + 1 } else { 1 }
   claim if criteria[level].weighs_hits() {
-    @kept is not none or Interpretations.is_small returned false
+    @kept is not none or Choices.is_small returned false
   } else {
     identical(@kept, old @kept)
   }
 
-  claim never uses Criterion.hit_points except [Interpretations.keep_best]
-  claim never uses Criterion.pair_points except [Interpretations.keep_best]
+  claim never uses Criterion.hit_points except [Choices.keep_best]
+  claim never uses Criterion.pair_points except [Choices.keep_best]
 
   criterion = criteria[level]
   var points = 0

@@ -14,7 +14,7 @@ import ./decisions {
 import ./families {
   count_members, find_family, number_families, size_says_who_is_shown, sizes_say_how_many_are_shown,
 }
-import ./interpretations { Interpretations }
+import ./choices { Choices }
 import ./rules {
   Search, are_one_family, family_of, group_reaches, have_unique_ids, is_lowest_repeated_id, place,
 }
@@ -104,7 +104,7 @@ pub fn rank(criteria: [Criterion], candidates: [Candidate], offset: Size, limit:
   }
 
   // There's no other way to work out a criterion.
-  claim never uses Interpretations.new except [judge, buckets.Contender.face]
+  claim never uses Choices.new except [judge, buckets.Contender.face]
   claim never uses Criterion.hit_points except [judge, buckets.Contender.face]
   claim never uses Criterion.pair_points except [judge, buckets.Contender.face]
   claim never uses Criterion.score except [judge, buckets.Contender.face]
@@ -258,7 +258,7 @@ pub fn rank_capped(
       and result.scored.size == criteria.size
   }
 
-  claim never uses Interpretations.new except [judge, buckets.Contender.face]
+  claim never uses Choices.new except [judge, buckets.Contender.face]
   claim never uses Criterion.hit_points except [judge, buckets.Contender.face]
   claim never uses Criterion.pair_points except [judge, buckets.Contender.face]
   claim never uses Criterion.score except [judge, buckets.Contender.face]
@@ -359,7 +359,7 @@ pub fn explain_capped(
   // Only its family is scored, and no hits are chosen to show.
   claim before buckets.Contender.face(_, _, _, scored) { is_in_family_of(id, search, scored) }
   claim before judge_unshown(_, scored) { is_in_family_of(id, search, scored) }
-  claim never uses Interpretations.new except [judge_unshown, buckets.Contender.face]
+  claim never uses Choices.new except [judge_unshown, buckets.Contender.face]
   claim never uses Criterion.score except [judge_unshown, buckets.Contender.face]
 
   check_ids(candidates)

@@ -99,7 +99,7 @@ internal fn Criterion.pair_points(self, first: Hit, second: Hit) -> Int {
   max(Int(reach) - penalty, 0)
 }
 
-// The points that an interpretation earns.
+// The points that a choice earns.
 internal fn Criterion.points(self, hits: [Hit]) -> Int {
   proved require hits.size <= longest_list
   claim result == @exact_points(hits)

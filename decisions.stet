@@ -2,9 +2,9 @@
 
 part proofs/decisions
 
-import ./criteria { Candidate, Criterion, Hit, Value, are_same_hits, is_interpretation }
+import ./criteria { Candidate, Criterion, Hit, Value, are_same_hits, is_choice_of }
 import ./escaping { escaped, is_plain_line, is_written_between }
-import ./interpretations { Interpretations }
+import ./choices { Choices }
 import ./rules { best_points, best_score, survivors, ties, wins_on }
 
 pub data Ranked {
@@ -36,7 +36,7 @@ pub data Difference {
 // Whether a result has this candidate's scores, and one choice of its hits that earns them all.
 internal spec fn is_judgement(result: Ranked, criteria: [Criterion], candidate: Candidate) -> Bool {
   result.id == candidate.id
-    and is_interpretation(candidate.hits, result.hits)
+    and is_choice_of(candidate.hits, result.hits)
     and result.scores.size == criteria.size
     and every index, criterion in criteria {
       criterion.exact_points(result.hits) == best_points(criteria, index, candidate)
@@ -48,7 +48,7 @@ internal spec fn is_judgement(result: Ranked, criteria: [Criterion], candidate: 
 internal spec fn is_best_to_show(hits: [Hit], criteria: [Criterion], candidate: Candidate) -> Bool {
   opaque
   every other: List<Hit> {
-    if is_interpretation(candidate.hits, other) and earn_the_same(criteria, other, hits) {
+    if is_choice_of(candidate.hits, other) and earn_the_same(criteria, other, hits) {
       shows_as_well(hits, other)
     }
   }
@@ -68,7 +68,7 @@ spec fn shows_as_well(a: [Hit], b: [Hit]) -> Bool {
 // Whether these are the hits that are shown, out of the choices that tie on every criterion.
 internal spec fn is_picked(hits: [Hit], criteria: [Criterion], candidate: Candidate) -> Bool {
   opaque
-  any start: Interpretations {
+  any start: Choices {
     start.is_start_of(candidate.hits)
       and choice_to_show(criteria, start) returns _
       and choice_to_show(criteria, start) == hits
@@ -97,7 +97,7 @@ internal fn judge(criteria: [Criterion], candidate: Candidate) -> Ranked {
   claim is_judgement(result, criteria, candidate), is_picked(result.hits, criteria, candidate)
   claim is_best_to_show(result.hits, criteria, candidate)
 
-  start = Interpretations.new(candidate.hits)
+  start = Choices.new(candidate.hits)
   proof rules.all_survive_at_first(criteria, candidate)
   judge_on(choice_to_show(criteria, start), criteria, candidate)
 }
@@ -118,8 +118,8 @@ fn judge_on(take hits: List<Hit>, criteria: [Criterion], candidate: Candidate) -
   Ranked { id: candidate.id, hits, scores }
 }
 
-// It's given only the interpretations, so the order of the candidate's hits can't sway it.
-fn choice_to_show(criteria: [Criterion], take start: Interpretations) -> List<Hit> {
+// It's given only the choices, so the order of the candidate's hits can't sway it.
+fn choice_to_show(criteria: [Criterion], take start: Choices) -> List<Hit> {
   claim every candidate: Candidate {
     if are_survivors(old start, criteria, 0, candidate) {
       survivors(criteria, criteria.size, candidate).has(result)
@@ -145,21 +145,17 @@ fn choice_to_show(criteria: [Criterion], take start: Interpretations) -> List<Hi
   hits
 }
 
-// Returns a candidate's interpretations that survive the first `count` criteria.
-internal fn surviving_choices(
-  criteria: [Criterion],
-  count: Size,
-  candidate: Candidate,
-) -> Interpretations {
+// Returns a candidate's choices that survive the first `count` criteria.
+internal fn surviving_choices(criteria: [Criterion], count: Size, candidate: Candidate) -> Choices {
   proved require count <= criteria.size
   claim are_survivors(result, criteria, count, candidate)
 
   proof rules.all_survive_at_first(criteria, candidate)
-  best_choices(criteria, count, Interpretations.new(candidate.hits))
+  best_choices(criteria, count, Choices.new(candidate.hits))
 }
 
-// Returns the interpretations that are left once the first `count` criteria have kept their best.
-fn best_choices(criteria: [Criterion], count: Size, take kept: Interpretations) -> Interpretations {
+// Returns the choices that are left once the first `count` criteria have kept their best.
+fn best_choices(criteria: [Criterion], count: Size, take kept: Choices) -> Choices {
   proved require count <= criteria.size
   claim every candidate: Candidate {
     if are_survivors(old kept, criteria, 0, candidate) {
@@ -167,7 +163,7 @@ fn best_choices(criteria: [Criterion], count: Size, take kept: Interpretations) 
     }
   }
 
-  claim Interpretations.keep_best.calls.size
+  claim Choices.keep_best.calls.size
     == criteria[..count].count(criterion => criterion.weighs_hits())
 
   for index, criterion in criteria[..count] {

@@ -7,8 +7,8 @@ internal spec fn found_words(hits: [List<Hit>]) -> [List<Hit>] {
   hits.filter(word => word.size > 0)
 }
 
-// An interpretation has one hit for each word that was found, in the query's order.
-internal spec fn is_interpretation(hits: [List<Hit>], choice: [Hit]) -> Bool {
+// A choice has one hit for each word that was found, in the query's order.
+internal spec fn is_choice_of(hits: [List<Hit>], choice: [Hit]) -> Bool {
   choice.size == found_words(hits).size
     and every word, hit in choice { found_words(hits)[word].has(hit) }
 }
@@ -46,7 +46,7 @@ spec fn importance_of(hit: Hit, fields: [u32]) -> Int {
   fields[at..].size
 }
 
-// The points that an interpretation earns. More is always better, so each typo takes one away, and
+// The points that a choice earns. More is always better, so each typo takes one away, and
 // so does each position before the first matched word.
 internal spec fn Criterion.exact_points(self, hits: [Hit]) -> Int {
   opaque

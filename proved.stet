@@ -7,7 +7,7 @@ import ./cascade {
   Candidate, CappedResult, Criterion, Decision, Difference, Hit, Ranked, Visibility, explain,
   explain_capped, is_capped_result, is_hidden_by, is_visibility_of, rank, rank_capped,
 }
-import ./criteria { found_words, is_interpretation }
+import ./criteria { found_words, is_choice_of }
 import ./decisions { explains, is_judgement, is_picked }
 import ./rules { Search, are_same_candidates, beats, best_score, place, ties, wins_on }
 
@@ -128,7 +128,7 @@ pub proof fn no_other_choice_is_better(
   other: [Hit],
   index: Size,
 ) {
-  require is_judgement(ranked, criteria, candidate), is_interpretation(candidate.hits, other)
+  require is_judgement(ranked, criteria, candidate), is_choice_of(candidate.hits, other)
   require index < criteria.size
   require every earlier in criteria[..index] {
     earlier.exact_points(other) == earlier.exact_points(ranked.hits)

@@ -5,7 +5,7 @@ part proofs/rules, proofs/shown
 
 import ./counting
 import ./criteria {
-  Candidate, Criterion, Hit, Value, are_same_hits, found_words, is_interpretation,
+  Candidate, Criterion, Hit, Value, are_same_hits, found_words, is_choice_of,
   same_hits_find_the_same_words,
 }
 
@@ -29,7 +29,7 @@ spec fn most_points(criterion: Criterion, choices: [List<Hit>]) -> Int {
   }
 }
 
-// The interpretations that are left after the first `count` criteria have each kept their best.
+// The choices that are left after the first `count` criteria have each kept their best.
 internal spec fn survivors(criteria: [Criterion], count: Int, candidate: Candidate) -> [List<Hit>] {
   require 0 <= count <= criteria.size
   decreases count

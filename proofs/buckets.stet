@@ -2,7 +2,7 @@
 
 part of buckets
 
-// Whether any interpretations that a contender holds are just those that survive the first `count`
+// Whether any choices that a contender holds are just those that survive the first `count`
 // criteria.
 spec fn is_current(
   contender: Contender,

@@ -1,4 +1,4 @@
-// Ties the formulas for a whole interpretation to the points that the code adds up hit by hit.
+// Ties the formulas for a whole choice to the points that the code adds up hit by hit.
 
 part of criteria
 

@@ -1,9 +1,9 @@
-// Ties the interpretations that the code keeps to the survivors that the rules list.
+// Ties the choices that the code keeps to the survivors that the rules list.
 
 part of decisions
 
 internal spec fn are_survivors(
-  kept: Interpretations,
+  kept: Choices,
   criteria: [Criterion],
   count: Int,
   candidate: Candidate,
@@ -15,8 +15,8 @@ internal spec fn are_survivors(
 
 // What keep_best claims is what the rules ask of one criterion.
 internal proof fn survivors_are_kept(
-  before: Interpretations,
-  after: Interpretations,
+  before: Choices,
+  after: Choices,
   points: Int,
   criteria: [Criterion],
   index: Int,
@@ -45,7 +45,7 @@ internal proof fn survivors_are_kept(
 // The choices that earn a survivor's scores are just the other survivors.
 proof fn best_survivor_is_best_to_show(
   hits: List<Hit>,
-  tied: Interpretations,
+  tied: Choices,
   criteria: [Criterion],
   candidate: Candidate,
 ) {
@@ -71,11 +71,11 @@ internal proof fn same_hits_have_one_pick(
     are_same_hits(a.hits, b.hits)
   claim a_pick == b_pick
 
-  prove every x: Interpretations {
-    every y: Interpretations {
+  prove every x: Choices {
+    every y: Choices {
       if x.is_start_of(a.hits) and y.is_start_of(b.hits) { identical(x, y) }
     }
   } by {
-    interpretations.same_hits_have_one_start(x, y, a.hits, b.hits)
+    choices.same_hits_have_one_start(x, y, a.hits, b.hits)
   }
 }

@@ -25,11 +25,11 @@ proof fn all_choices_lists_each(words: [List<Hit>], choice: [Hit]) {
 
 internal proof fn all_survive_at_first(criteria: [Criterion], candidate: Candidate) {
   claim every choice: List<Hit> {
-    survivors(criteria, 0, candidate).has(choice) == is_interpretation(candidate.hits, choice)
+    survivors(criteria, 0, candidate).has(choice) == is_choice_of(candidate.hits, choice)
   }
 
   prove every choice: List<Hit> {
-    survivors(criteria, 0, candidate).has(choice) == is_interpretation(candidate.hits, choice)
+    survivors(criteria, 0, candidate).has(choice) == is_choice_of(candidate.hits, choice)
   } by {
     all_choices_lists_each(found_words(candidate.hits), choice)
   }
@@ -44,7 +44,7 @@ internal proof fn survivor_earns_each_score(
   require 0 <= count <= criteria.size
   decreases count
   claim survivors(criteria, count, candidate).has(choice)
-    == (is_interpretation(candidate.hits, choice) and every index in 0..count {
+    == (is_choice_of(candidate.hits, choice) and every index in 0..count {
       criteria[index].exact_points(choice) == best_points(criteria, index, candidate)
     })
 

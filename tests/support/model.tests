@@ -1,9 +1,9 @@
-// A slow and obvious version of the rules, which lists every interpretation of every candidate. It
+// A slow and obvious version of the rules, which lists every choice of every candidate. It
 // shares the package's types, and calls none of its functions.
 
 import cascade { Candidate, Criterion, Decision, Difference, Hit, Ranked, Value }
 
-pub fn all_interpretations(candidate: Candidate) -> List<List<Hit>> {
+pub fn all_choices(candidate: Candidate) -> List<List<Hit>> {
   var all: List<List<Hit>> = [[]]
   for hits in candidate.hits {
     if hits.size > 0 { all = all.flat_map(start => hits.map(hit => start + [hit])) }
@@ -77,7 +77,7 @@ fn kind(score: Value?) -> Int {
 }
 
 pub fn best_scores(criteria: [Criterion], candidate: Candidate) -> List<Value?> {
-  var all = all_interpretations(candidate).map(hits => scores(criteria, candidate, hits))
+  var all = all_choices(candidate).map(hits => scores(criteria, candidate, hits))
   all.sort_with((a, b) => is_ahead(criteria, a, b))
   all[0]
 }
@@ -86,7 +86,7 @@ pub fn best_scores(criteria: [Criterion], candidate: Candidate) -> List<Value?> 
 // typos, and of those, the most closeness at a reach of 8.
 pub fn choices_to_show(criteria: [Criterion], candidate: Candidate) -> List<List<Hit>> {
   best = best_scores(criteria, candidate)
-  var left = all_interpretations(candidate)
+  var left = all_choices(candidate)
   left.retain(hits => scores(criteria, candidate, hits) == best)
   fewest_typos = left.map(hits => typos(hits)).min()
   left.retain(hits => typos(hits) == fewest_typos)

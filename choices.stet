@@ -1,22 +1,22 @@
-// The interpretations of one candidate that are still in the running. An interpretation is a choice
-// of one hit for each word that has any.
+// The choices of one candidate that are still in the running. A choice, which SPEC.md also calls an
+// interpretation, has one hit for each word that has any.
 //
 // Their number is the product of the words' hit counts, so they're never listed. Each word has a
-// column of nodes, one for each hit, and an interpretation is a path through the columns. Keeping
-// just the useful hits wouldn't do: if two phrases tie for closeness, a later criterion mustn't
-// take one word from each. So it's the steps between columns that are kept or dropped.
+// column of nodes, one for each hit, and a choice is a path through the columns. Keeping just the
+// useful hits wouldn't do: if two phrases tie for closeness, a later criterion mustn't take one
+// word from each. So it's the steps between columns that are kept or dropped.
 //
 // A link for every step would take quadratic time. Only hits that are close get one. Any other pair
 // earns nothing as a pair, so those steps share a hub between the two columns.
 
-part proofs/interpretations
+part proofs/choices
 
 import ./criteria {
   Criterion, Hit, are_same_hits, found_words, have_same_members, same_hits_find_the_same_words,
-  is_interpretation, longest_list, points_add_up,
+  is_choice_of, longest_list, points_add_up,
 }
 
-internal type Interpretations { columns: List<List<Node>> }
+internal type Choices { columns: List<List<Node>> }
   claim is_connected(@columns), @columns.size <= longest_list
 
 type Node {
@@ -30,26 +30,26 @@ type Node {
   links: List<Size> = [],
 }
 
-// Whether this interpretation is still in the running.
-internal spec fn Interpretations.has(self, choice: [Hit]) -> Bool { has_choice(@columns, choice) }
+// Whether this choice is still in the running.
+internal spec fn Choices.has(self, choice: [Hit]) -> Bool { has_choice(@columns, choice) }
 
 // Whether there are at most two links for each hit, so that the hits alone limit the room it takes.
-internal spec fn Interpretations.has_few_links(self) -> Bool {
+internal spec fn Choices.has_few_links(self) -> Bool {
   opaque
   @columns.sum(column => column.sum(node => node.links.size))
     <= 2 * @columns.sum(column => column.size)
 }
 
 // Whether this is what `new` makes of these hits.
-internal spec fn Interpretations.is_start_of(self, hits: [List<Hit>]) -> Bool {
+internal spec fn Choices.is_start_of(self, hits: [List<Hit>]) -> Bool {
   opaque
   are_fresh_columns(@columns, found_words(hits))
 }
 
-// Starts with every interpretation of these hits, which have a list for each word.
-internal fn Interpretations.new(hits: [List<Hit>]) -> Interpretations {
+// Starts with every choice of these hits, which have a list for each word.
+internal fn Choices.new(hits: [List<Hit>]) -> Choices {
   proved require hits.size <= longest_list
-  claim every choice: List<Hit> { result.has(choice) == is_interpretation(hits, choice) }
+  claim every choice: List<Hit> { result.has(choice) == is_choice_of(hits, choice) }
   claim result.is_start_of(hits)
 
   var columns = List<List<Node>>()
@@ -58,7 +58,7 @@ internal fn Interpretations.new(hits: [List<Hit>]) -> Interpretations {
   }
 
   proof fresh_columns_have_every_choice(columns, hits)
-  Interpretations { columns }
+  Choices { columns }
 }
 
 // Sorting puts close hits together, and makes the order in which they were supplied irrelevant.
@@ -71,9 +71,8 @@ fn column_of(hits: [Hit]) -> List<Node> {
   column
 }
 
-// Keeps only the interpretations that earn the most points on this criterion, and returns that
-// many.
-internal fn Interpretations.keep_best(edit self, criterion: Criterion) -> Int {
+// Keeps only the choices that earn the most points on this criterion, and returns that many.
+internal fn Choices.keep_best(edit self, criterion: Criterion) -> Int {
   claim every choice: List<Hit> {
     if (old self).has(choice) { criterion.exact_points(choice) <= result }
   }
@@ -263,7 +262,7 @@ fn Node.points_on_to(self, next: Hit, criterion: Criterion) -> Int {
 
 // Whether it's small enough to hold while other candidates are scored. It isn't if many steps tie,
 // as they do when words come in long runs.
-internal fn Interpretations.is_small(self) -> Bool {
+internal fn Choices.is_small(self) -> Bool {
   claim result == @has_few_links()
 
   var room = 2 * @columns.sum(column => i128(column.size))
@@ -277,8 +276,8 @@ internal fn Interpretations.is_small(self) -> Bool {
   true
 }
 
-// Returns one of the interpretations that are left, by walking back from the last word.
-internal fn Interpretations.pick(self) -> List<Hit> {
+// Returns one of the choices that are left, by walking back from the last word.
+internal fn Choices.pick(self) -> List<Hit> {
   claim @has(result)
 
   var path = List.filled(@columns.size, Size(0))

@@ -1,7 +1,7 @@
-// Why the columns hold exactly the interpretations that have been best so far. The code's claims
+// Why the columns hold exactly the choices that have been best so far. The code's claims
 // are about single steps, and the lemmas here carry them along whole paths.
 
-part of interpretations
+part of choices
 
 // The shape of the columns.
 
@@ -118,7 +118,7 @@ proof fn some_choice_is_left(columns: [List<Node>]) {
   path_gives_choice(columns, path, choice)
 }
 
-// At the start, every interpretation has a path.
+// At the start, every choice has a path.
 
 spec fn is_fresh_column(column: [Node], hits: [Hit]) -> Bool {
   is_sorted_column(column)
@@ -138,12 +138,10 @@ proof fn fresh_columns_have_every_choice(columns: [List<Node>], hits: [List<Hit>
   require are_fresh_columns(columns, found_words(hits)), columns.size <= 1 << 48
   require every column in columns { column.size <= 1 << 48 }
   claim is_connected(columns)
-  claim every choice: List<Hit> {
-    has_choice(columns, choice) == is_interpretation(hits, choice)
-  }
+  claim every choice: List<Hit> { has_choice(columns, choice) == is_choice_of(hits, choice) }
 
   prove every choice: List<Hit> {
-    if is_interpretation(hits, choice) { has_choice(columns, choice) }
+    if is_choice_of(hits, choice) { has_choice(columns, choice) }
   } by {
     path = range_list(0, choice.size)
       .map(word => Size(columns[word].find_where(node => node.hit == choice[word]) else 0))
@@ -448,8 +446,8 @@ proof fn same_hits_make_one_column(a: [Node], b: [Node], a_hits: [Hit], b_hits: 
 }
 
 internal proof fn same_hits_have_one_start(
-  a: Interpretations,
-  b: Interpretations,
+  a: Choices,
+  b: Choices,
   a_hits: [List<Hit>],
   b_hits: [List<Hit>],
 ) {
