@@ -2,7 +2,7 @@
 //
 // Which of a bucket's members are shown depends on the later criteria, but how many doesn't: each
 // family shows as many as the earlier buckets left it room for. So a family's first members, in
-// whatever order they happen to be within their buckets, can stand in for its best. They say which
+// whatever order they happen to be within their buckets, are stand-ins for its best. They say which
 // buckets reach the page, and nobody in the other buckets has to be scored again.
 
 part of buckets
@@ -54,7 +54,7 @@ internal fn select_shown(
 
     spec split = contenders
     spec room_before = room
-    proof firsts_stand_in_for_the_shown(split, families, room, search, level + 1)
+    proof stand_ins_match_the_shown(split, families, room, search, level + 1)
     dropped = keep_buckets_on_page(edit contenders, families, edit room, start - ahead, end - ahead)
     proof trimming_keeps_the_page(
       split,
@@ -72,27 +72,27 @@ internal fn select_shown(
     ahead += dropped
   }
 
-  // Now that nobody ties, a family's first members are its best.
+  // Now that nobody ties, the stand-ins are the very candidates that are shown.
   spec tied = contenders
   contenders.sort_by(contender => (contender.bucket, candidates[contender.index].id))
   proof reordering_drops_nobody(tied, contenders, room, ahead, families, search)
-  proof sorted_firsts_are_in_place(contenders, room, ahead, families, search)
-  shown = first_members(contenders, families, room)
-  indexes = shown[start - ahead..end - ahead].map(contender => contender.index)
+  proof sorted_stand_ins_are_in_place(contenders, room, ahead, families, search)
+  stand_ins = find_stand_ins(contenders, families, room)
+  indexes = stand_ins[start - ahead..end - ahead].map(stand_in => stand_in.index)
   Selection { indexes, scored }
 }
 
 // Returns the first contenders of each family, as many as it has room for, in the same order. They
 // have only their indexes and buckets.
-fn first_members(
+fn find_stand_ins(
   contenders: [Contender],
   families: [Size],
   take room: List<Size>,
 ) -> List<Contender> {
   proved require all_have_families(contenders, families), room.size == families.size
-  claim identical(result, firsts_of(contenders, families, old room))
+  claim identical(result, stand_ins_of(contenders, families, old room))
 
-  var firsts = List<Contender>()
+  var stand_ins = List<Contender>()
   for at, contender in contenders {
     invariant room.size == families.size and every number, left in room {
       left == max((old room)[number] - count_in(contenders[..at], families, number), 0)
@@ -101,11 +101,11 @@ fn first_members(
     family = families[contender.index]
     if room[family] > 0 {
       room[family] -= 1
-      firsts.push(Contender { index: contender.index, bucket: contender.bucket })
+      stand_ins.push(Contender { index: contender.index, bucket: contender.bucket })
     }
   }
 
-  firsts
+  stand_ins
 }
 
 // Drops the buckets that have none of the shown contenders in start..end, and returns how many
@@ -117,23 +117,23 @@ fn keep_buckets_on_page(
   start: Size,
   end: Size,
 ) -> Size {
-  spec firsts = firsts_of(old contenders, families, old room)
+  spec untrimmed = stand_ins_of(old contenders, families, old room)
 
   proved require all_have_families(contenders, families), room.size == families.size
   proved require are_in_bucket_order(contenders)
-  proved require start < end <= firsts_of(contenders, families, room).size
-  claim is_trimming(firsts, old contenders, contenders, room, families, start, end, result)
+  proved require start < end <= stand_ins_of(contenders, families, room).size
+  claim is_trimming(untrimmed, old contenders, contenders, room, families, start, end, result)
   claim every kept in contenders {
     any contender in old contenders { identical(kept, contender) }
   }
 
-  proof firsts_are_in_order(contenders, families, room)
-  var stand_ins = first_members(contenders, families, room)
+  proof stand_ins_are_in_order(contenders, families, room)
+  var stand_ins = find_stand_ins(contenders, families, room)
   dropped = keep_buckets_that_reach(edit stand_ins, start, end)
   on_page = Set.of(stand_ins.map(stand_in => stand_in.bucket))
   contenders.retain(contender => on_page.has(contender.bucket))
   room = count_members(stand_ins.map(stand_in => families[stand_in.index]), families.size)
-  prove are_buckets_that_reach(firsts, dropped, dropped + stand_ins.size, start, end)
+  prove are_buckets_that_reach(untrimmed, dropped, dropped + stand_ins.size, start, end)
   prove are_kept_for(stand_ins, old contenders, contenders, room, families) by {
     filter_same(
       old contenders,

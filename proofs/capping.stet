@@ -404,7 +404,7 @@ proof fn trimming_keeps_the_page(
   require are_bucketed(before, search.criteria, count, search.candidates)
   require account_for_the_rest(before, room_before, ahead, families, search)
   require is_trimming(
-    firsts_of(before, families, room_before),
+    stand_ins_of(before, families, room_before),
     before,
     after,
     room,
@@ -417,8 +417,8 @@ proof fn trimming_keeps_the_page(
   claim all_buckets_are_on_page(after, start - dropped, end - dropped, search)
   claim dropped <= start, end - dropped <= only_shown(after, search).size
 
-  stand_ins = firsts_of(before, families, room_before)
-  firsts_stand_in_for_the_shown(before, families, room_before, search, count)
+  stand_ins = stand_ins_of(before, families, room_before)
+  stand_ins_match_the_shown(before, families, room_before, search, count)
   prove every to in 0..=stand_ins.size {
     if are_buckets_that_reach(stand_ins, dropped, to, start, end)
         and are_kept_for(stand_ins[dropped..to], before, after, room, families) {
@@ -456,7 +456,7 @@ spec fn are_in_final_order(contenders: [Contender], candidates: [Candidate]) -> 
     }
 }
 
-proof fn a_first_is_shown(
+proof fn a_stand_in_is_shown(
   contenders: [Contender],
   at: Int,
   room: [Size],
@@ -466,7 +466,7 @@ proof fn a_first_is_shown(
   require are_families_of(families, search), is_room(room, contenders, families, search)
   require are_bucketed(contenders, search.criteria, search.criteria.size, search.candidates)
   require are_in_final_order(contenders, search.candidates), 0 <= at < contenders.size
-  claim is_a_first(at, contenders, families, room) == search.shows_at(contenders[at].index)
+  claim is_stand_in(at, contenders, families, room) == search.shows_at(contenders[at].index)
 
   family = family_number(contenders[at], families)
   prove every j in 0..contenders.size {
@@ -491,26 +491,26 @@ proof fn a_first_is_shown(
   )
 }
 
-proof fn firsts_are_the_shown(
+proof fn stand_ins_are_the_shown(
   contenders: [Contender],
   room: [Size],
   families: [Size],
   search: Search,
 ) {
   require every at, contender in contenders {
-    is_a_first(at, contenders, families, room) == search.shows_at(contender.index)
+    is_stand_in(at, contenders, families, room) == search.shows_at(contender.index)
   }
 
   decreases contenders.size
-  claim indexes_of(firsts_of(contenders, families, room))
+  claim indexes_of(stand_ins_of(contenders, families, room))
     == indexes_of(only_shown(contenders, search))
 
   if contenders.size > 0 {
-    firsts_are_the_shown(contenders[..contenders.size - 1], room, families, search)
+    stand_ins_are_the_shown(contenders[..contenders.size - 1], room, families, search)
   }
 }
 
-proof fn sorted_firsts_are_in_place(
+proof fn sorted_stand_ins_are_in_place(
   contenders: [Contender],
   room: [Size],
   ahead: Int,
@@ -521,19 +521,19 @@ proof fn sorted_firsts_are_in_place(
     account_for_the_rest(contenders, room, ahead, families, search)
   require are_bucketed(contenders, search.criteria, search.criteria.size, search.candidates)
   require are_in_final_order(contenders, search.candidates)
-  claim firsts_of(contenders, families, room).size == only_shown(contenders, search).size
-  claim every i, first in firsts_of(contenders, families, room) {
-    first.index < search.candidates.size
-      and search.shows_in_place(search.candidates[first.index], ahead + i)
+  claim stand_ins_of(contenders, families, room).size == only_shown(contenders, search).size
+  claim every i, stand_in in stand_ins_of(contenders, families, room) {
+    stand_in.index < search.candidates.size
+      and search.shows_in_place(search.candidates[stand_in.index], ahead + i)
   }
 
   prove every at, contender in contenders {
-    is_a_first(at, contenders, families, room) == search.shows_at(contender.index)
+    is_stand_in(at, contenders, families, room) == search.shows_at(contender.index)
   } by {
-    a_first_is_shown(contenders, at, room, families, search)
+    a_stand_in_is_shown(contenders, at, room, families, search)
   }
 
-  firsts_are_the_shown(contenders, room, families, search)
+  stand_ins_are_the_shown(contenders, room, families, search)
   the_shown_keep_their_buckets(contenders, search.criteria.size, families, search)
   rules.shown_indexes_find_the_shown(search)
   prove are_in_final_order(only_shown(contenders, search), search.candidates)

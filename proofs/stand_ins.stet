@@ -1,4 +1,4 @@
-// Why each family's first members are in the same buckets as the members that it shows.
+// Why each family's stand-ins are in the same buckets as the members that it shows.
 
 part of buckets
 
@@ -35,23 +35,23 @@ spec fn is_room(room: [Size], contenders: [Contender], families: [Size], search:
 }
 
 // Whether a contender's family still has room after those that are before it in the list.
-spec fn is_a_first(at: Int, contenders: [Contender], families: [Size], room: [Size]) -> Bool {
+spec fn is_stand_in(at: Int, contenders: [Contender], families: [Size], room: [Size]) -> Bool {
   require 0 <= at < contenders.size
 
   family = family_number(contenders[at], families)
   0 <= family < room.size and count_in(contenders[..at], families, family) < room[family]
 }
 
-spec fn firsts_of(contenders: [Contender], families: [Size], room: [Size]) -> [Contender] {
-  claim every first in result {
+spec fn stand_ins_of(contenders: [Contender], families: [Size], room: [Size]) -> [Contender] {
+  claim every stand_in in result {
     any contender in contenders {
-      first.index == contender.index and first.bucket == contender.bucket
+      stand_in.index == contender.index and stand_in.bucket == contender.bucket
     }
   }
 
   last = contenders.last() else return []
-  earlier = firsts_of(contenders[..contenders.size - 1], families, room)
-  if not is_a_first(contenders.size - 1, contenders, families, room) { return earlier }
+  earlier = stand_ins_of(contenders[..contenders.size - 1], families, room)
+  if not is_stand_in(contenders.size - 1, contenders, families, room) { return earlier }
   earlier + [unscored(last.index, last.bucket)]
 }
 
@@ -60,17 +60,17 @@ spec fn unscored(index: Size, bucket: Size) -> Contender {
   Contender { index, bucket, score: none, kept: none }
 }
 
-proof fn firsts_are_in_order(contenders: [Contender], families: [Size], room: [Size]) {
+proof fn stand_ins_are_in_order(contenders: [Contender], families: [Size], room: [Size]) {
   require are_in_bucket_order(contenders)
   decreases contenders.size
-  claim are_in_bucket_order(firsts_of(contenders, families, room))
+  claim are_in_bucket_order(stand_ins_of(contenders, families, room))
 
   if contenders.size > 0 {
-    firsts_are_in_order(contenders[..contenders.size - 1], families, room)
+    stand_ins_are_in_order(contenders[..contenders.size - 1], families, room)
   }
 }
 
-proof fn firsts_fill_the_room(
+proof fn stand_ins_fill_the_room(
   contenders: [Contender],
   families: [Size],
   room: [Size],
@@ -79,12 +79,12 @@ proof fn firsts_fill_the_room(
 ) {
   require are_in_bucket_order(contenders), 0 <= family < room.size
   decreases contenders.size
-  claim count_ahead(firsts_of(contenders, families, room), families, family, bucket)
+  claim count_ahead(stand_ins_of(contenders, families, room), families, family, bucket)
     == min(count_ahead(contenders, families, family, bucket), room[family])
 
   last = contenders.last() else return
   earlier = contenders[..contenders.size - 1]
-  firsts_fill_the_room(earlier, families, room, family, bucket)
+  stand_ins_fill_the_room(earlier, families, room, family, bucket)
   prove if last.bucket < bucket {
     count_ahead(earlier, families, family, bucket) == count_in(earlier, families, family)
   }
@@ -164,7 +164,7 @@ spec fn stand_in_for(stand_ins: [Contender], shown: [Contender], families: [Size
     }
 }
 
-proof fn firsts_stand_in_for_the_shown(
+proof fn stand_ins_match_the_shown(
   contenders: [Contender],
   families: [Size],
   room: [Size],
@@ -176,24 +176,25 @@ proof fn firsts_stand_in_for_the_shown(
   require are_in_bucket_order(contenders)
   claim all_have_families(contenders, families), room.size == families.size
   claim stand_in_for(
-    firsts_of(contenders, families, room),
+    stand_ins_of(contenders, families, room),
     only_shown(contenders, search),
     families,
   )
 
-  firsts = firsts_of(contenders, families, room)
+  stand_ins = stand_ins_of(contenders, families, room)
   shown = only_shown(contenders, search)
   prove every family in 0..families.size {
     every bucket: Int {
-      count_ahead(firsts, families, family, bucket) == count_ahead(shown, families, family, bucket)
+      count_ahead(stand_ins, families, family, bucket)
+        == count_ahead(shown, families, family, bucket)
     }
   } by {
-    firsts_fill_the_room(contenders, families, room, family, bucket)
+    stand_ins_fill_the_room(contenders, families, room, family, bucket)
     the_shown_fill_the_room(contenders, families, room, search, count, family, bucket)
   }
 
-  firsts_are_in_order(contenders, families, room)
-  equal_counts_make_equal_buckets(firsts, shown, families)
+  stand_ins_are_in_order(contenders, families, room)
+  equal_counts_make_equal_buckets(stand_ins, shown, families)
 }
 
 proof fn equal_counts_make_equal_buckets(a: [Contender], b: [Contender], families: [Size]) {
