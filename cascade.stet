@@ -9,7 +9,7 @@ must terminate
 import ./buckets
 import ./criteria
 import ./decisions {
-  decide, explains, is_best_to_show, is_judgement, is_picked, judge, judge_unshown,
+  decide, explains, is_best_to_highlight, is_judgement, is_picked, judge, judge_without_highlights,
 }
 import ./families {
   count_members, find_family, number_families, size_says_who_is_shown, sizes_say_how_many_are_shown,
@@ -65,7 +65,7 @@ pub fn rank(criteria: [Criterion], candidates: [Candidate], offset: Size, limit:
     every i, ranked in result.results {
       any candidate in candidates {
         is_judgement(ranked, criteria, candidate)
-          and is_best_to_show(ranked.hits, criteria, candidate)
+          and is_best_to_highlight(ranked.hits, criteria, candidate)
           and is_picked(ranked.hits, criteria, candidate)
           and place(criteria, candidates, candidate) == offset + i
       }
@@ -160,10 +160,10 @@ pub fn explain(criteria: [Criterion], a: Candidate, b: Candidate) -> Decision fa
     explains(result, criteria, a, b) or explains(result, criteria, b, a)
   }
 
-  claim never uses judge  // It shows no hits, so it doesn't pay to choose them.
+  claim never uses judge  // It highlights no hits, so it doesn't pay to choose them.
 
   if a.id == b.id { fail DuplicateId { id: a.id } }
-  decide(criteria, judge_unshown(criteria, a), judge_unshown(criteria, b))
+  decide(criteria, judge_without_highlights(criteria, a), judge_without_highlights(criteria, b))
 }
 
 // A page of the shown list, which is the full ranking without each candidate that has at least the
@@ -312,7 +312,7 @@ internal spec fn is_capped_result(
 ) -> Bool {
   search.shows_in_place(candidate, at)
     and is_judgement(shown.ranked, search.criteria, candidate)
-    and is_best_to_show(shown.ranked.hits, search.criteria, candidate)
+    and is_best_to_highlight(shown.ranked.hits, search.criteria, candidate)
     and is_picked(shown.ranked.hits, search.criteria, candidate)
     and shown.hidden == search.hidden_count(candidate)
 }
@@ -356,11 +356,11 @@ pub fn explain_capped(
     any asked in candidates { asked.id == id and is_visibility_of(result, search, asked) }
   }
 
-  // Only its family is scored, and no hits are chosen to show.
+  // Only its family is scored, and no hits are chosen to highlight.
   claim before buckets.Contender.face(_, _, _, scored) { is_in_family_of(id, search, scored) }
-  claim before judge_unshown(_, scored) { is_in_family_of(id, search, scored) }
-  claim never uses Choices.new except [judge_unshown, buckets.Contender.face]
-  claim never uses Criterion.score except [judge_unshown, buckets.Contender.face]
+  claim before judge_without_highlights(_, scored) { is_in_family_of(id, search, scored) }
+  claim never uses Choices.new except [judge_without_highlights, buckets.Contender.face]
+  claim never uses Criterion.score except [judge_without_highlights, buckets.Contender.face]
 
   check_ids(candidates)
   if cap == 0 { fail ZeroCap {} }

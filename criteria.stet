@@ -134,7 +134,7 @@ internal fn Criterion.score(self, candidate: Candidate, points: Int) -> Value? {
 }
 
 // Whether score a is better than score b. In either direction, numbers come before texts and a
-// missing score comes last, so that a product with no price is never shown as the cheapest.
+// missing score comes last, so that a product with no price is never taken for the cheapest.
 internal fn Criterion.prefers(self, a: Value?, b: Value?) -> Bool {
   claim result == @puts_first(a, b)
 

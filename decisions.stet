@@ -44,12 +44,16 @@ internal spec fn is_judgement(result: Ranked, criteria: [Criterion], candidate: 
     }
 }
 
-// Whether no other choice that earns the same scores is better to show.
-internal spec fn is_best_to_show(hits: [Hit], criteria: [Criterion], candidate: Candidate) -> Bool {
+// Whether no other choice that earns the same scores is better to highlight.
+internal spec fn is_best_to_highlight(
+  hits: [Hit],
+  criteria: [Criterion],
+  candidate: Candidate,
+) -> Bool {
   opaque
   every other: List<Hit> {
     if is_choice_of(candidate.hits, other) and earn_the_same(criteria, other, hits) {
-      shows_as_well(hits, other)
+      highlights_as_well(hits, other)
     }
   }
 }
@@ -60,18 +64,18 @@ spec fn earn_the_same(criteria: [Criterion], a: [Hit], b: [Hit]) -> Bool {
 
 // Whether a has fewer typos than b, or as few and at least as much closeness at a reach of 8. A
 // typo takes a point away, so more points are better on both.
-spec fn shows_as_well(a: [Hit], b: [Hit]) -> Bool {
+spec fn highlights_as_well(a: [Hit], b: [Hit]) -> Bool {
   (Criterion.typos.exact_points(a), Criterion.closeness(8).exact_points(a))
     >= (Criterion.typos.exact_points(b), Criterion.closeness(8).exact_points(b))
 }
 
-// Whether these are the hits that are shown, out of the choices that tie on every criterion.
+// Whether these are the hits that are highlighted, out of the choices that tie on every criterion.
 internal spec fn is_picked(hits: [Hit], criteria: [Criterion], candidate: Candidate) -> Bool {
   opaque
   any start: Choices {
     start.is_start_of(candidate.hits)
-      and choice_to_show(criteria, start) returns _
-      and choice_to_show(criteria, start) == hits
+      and choose_highlights(criteria, start) returns _
+      and choose_highlights(criteria, start) == hits
   }
 }
 
@@ -92,18 +96,18 @@ internal spec fn explains(
   }
 }
 
-// Scores a candidate on every criterion, and chooses the hits to show for it.
+// Scores a candidate on every criterion, and chooses the hits to highlight for it.
 internal fn judge(criteria: [Criterion], candidate: Candidate) -> Ranked {
   claim is_judgement(result, criteria, candidate), is_picked(result.hits, criteria, candidate)
-  claim is_best_to_show(result.hits, criteria, candidate)
+  claim is_best_to_highlight(result.hits, criteria, candidate)
 
   start = Choices.new(candidate.hits)
   proof rules.all_survive_at_first(criteria, candidate)
-  judge_on(choice_to_show(criteria, start), criteria, candidate)
+  judge_on(choose_highlights(criteria, start), criteria, candidate)
 }
 
 // Gives the same scores, and spends nothing on the choice among the hits that earn them.
-internal fn judge_unshown(criteria: [Criterion], candidate: Candidate) -> Ranked {
+internal fn judge_without_highlights(criteria: [Criterion], candidate: Candidate) -> Ranked {
   claim is_judgement(result, criteria, candidate)
 
   judge_on(surviving_choices(criteria, criteria.size, candidate).pick(), criteria, candidate)
@@ -119,11 +123,11 @@ fn judge_on(take hits: List<Hit>, criteria: [Criterion], candidate: Candidate) -
 }
 
 // It's given only the choices, so the order of the candidate's hits can't sway it.
-fn choice_to_show(criteria: [Criterion], take start: Choices) -> List<Hit> {
+fn choose_highlights(criteria: [Criterion], take start: Choices) -> List<Hit> {
   claim every candidate: Candidate {
     if are_survivors(old start, criteria, 0, candidate) {
       survivors(criteria, criteria.size, candidate).has(result)
-        and is_best_to_show(result, criteria, candidate)
+        and is_best_to_highlight(result, criteria, candidate)
     }
   }
 
@@ -136,10 +140,10 @@ fn choice_to_show(criteria: [Criterion], take start: Choices) -> List<Hit> {
   hits = kept.pick()
   prove every candidate: Candidate {
     if are_survivors(tied, criteria, criteria.size, candidate) {
-      is_best_to_show(hits, criteria, candidate)
+      is_best_to_highlight(hits, criteria, candidate)
     }
   } by {
-    best_survivor_is_best_to_show(hits, tied, criteria, candidate)
+    best_survivor_is_best_to_highlight(hits, tied, criteria, candidate)
   }
 
   hits

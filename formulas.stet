@@ -72,7 +72,7 @@ spec fn total_closeness(hits: [Hit], reach: Int) -> Int {
   total_closeness(hits[..last], reach) + closeness_of(hits[last - 1], hits[last], reach)
 }
 
-// The score that's shown for a candidate whose chosen hits earn these points.
+// The score of a candidate whose chosen hits earn these points.
 internal spec fn Criterion.exact_score(self, candidate: Candidate, points: Int) -> Value? {
   // No candidate's hits earn this many, but a spec function needs a value for every input.
   if points.abs() > Int.max_value() { return none }

@@ -26,7 +26,7 @@ pub fn page_is_part_of_the_whole(
   page = rank(criteria, shuffled, offset, limit).results
   prove are_same_candidates(candidates, candidates)
   prove every i, ranked in page { ranked == whole[offset + i] } by {
-    one_place_shows_one_result(
+    one_place_has_one_result(
       criteria,
       candidates,
       candidates,
@@ -40,9 +40,9 @@ pub fn page_is_part_of_the_whole(
   proof_only(page == whole[min(offset, whole.size)..min(offset + limit, whole.size)])
 }
 
-// Two calls give the same results, down to the hits that they show, and the same decisions, or else
-// refuse the same id. `rearranged` has each candidate's hits and attributes in another order, and
-// `shuffled` then has the candidates in another order too.
+// Two calls give the same results, down to the hits that they highlight, and the same decisions, or
+// else refuse the same id. `rearranged` has each candidate's hits and attributes in another order,
+// and `shuffled` then has the candidates in another order too.
 pub fn input_order_changes_nothing(
   criteria: [Criterion],
   candidates: [Candidate],
@@ -61,7 +61,7 @@ pub fn input_order_changes_nothing(
 
   b = rank(criteria, shuffled, offset, limit) catch _ { return false }
   prove every i in 0..a.results.size { a.results[i] == b.results[i] } by {
-    one_place_shows_one_result(
+    one_place_has_one_result(
       criteria,
       candidates,
       rearranged,

@@ -43,7 +43,7 @@ internal proof fn survivors_are_kept(
 }
 
 // The choices that earn a survivor's scores are just the other survivors.
-proof fn best_survivor_is_best_to_show(
+proof fn best_survivor_is_best_to_highlight(
   hits: List<Hit>,
   tied: Choices,
   criteria: [Criterion],
@@ -51,10 +51,10 @@ proof fn best_survivor_is_best_to_show(
 ) {
   require are_survivors(tied, criteria, criteria.size, candidate), tied.has(hits)
   require every other: List<Hit> {
-    if tied.has(other) { shows_as_well(hits, other) }
+    if tied.has(other) { highlights_as_well(hits, other) }
   }
 
-  claim is_best_to_show(hits, criteria, candidate)
+  claim is_best_to_highlight(hits, criteria, candidate)
 
   rules.survivor_earns_each_score(criteria, criteria.size, candidate, hits)
 }

@@ -12,7 +12,7 @@ proof fn the_only_choice_is_the_best(criterion: Criterion, candidate: Candidate,
   }
 }
 
-proof fn one_place_shows_one_result(
+proof fn one_place_has_one_result(
   criteria: [Criterion],
   candidates: [Candidate],
   rearranged: [Candidate],

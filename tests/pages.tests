@@ -64,7 +64,7 @@ test "any page is that part of the model's full ranking" (seed: u64) {
   expect ids(page.results) == expected.map(candidate => candidate.id)
   expect page.decisions.size == max(expected.size - 1, 0)
   for i, result in page.results {
-    expect model.choices_to_show(criteria, expected[i]).has(result.hits)
+    expect model.choices_to_highlight(criteria, expected[i]).has(result.hits)
     expect result.scores == model.scores(criteria, expected[i], result.hits)
     expect result.scores == model.best_scores(criteria, expected[i])
     if i > 0 {

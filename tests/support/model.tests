@@ -82,9 +82,9 @@ pub fn best_scores(criteria: [Criterion], candidate: Candidate) -> List<Value?> 
   all[0]
 }
 
-// The choices of hits that may be shown. Of those that earn the best scores, they have the fewest
-// typos, and of those, the most closeness at a reach of 8.
-pub fn choices_to_show(criteria: [Criterion], candidate: Candidate) -> List<List<Hit>> {
+// The choices of hits that may be highlighted. Of those that earn the best scores, they have the
+// fewest typos, and of those, the most closeness at a reach of 8.
+pub fn choices_to_highlight(criteria: [Criterion], candidate: Candidate) -> List<List<Hit>> {
   best = best_scores(criteria, candidate)
   var left = all_choices(candidate)
   left.retain(hits => scores(criteria, candidate, hits) == best)
