@@ -2,7 +2,7 @@
 
 part formulas, proofs/criteria
 
-import ./escaping { escaped, is_plain_line, is_written_between }
+import ./wording { criterion_text, is_plain_line, is_written_between }
 
 // A place where one of the query's words was found.
 pub data Hit {
@@ -53,15 +53,7 @@ Criterion is Shown {
     claim if self is :highest(name) { is_written_between(result, "highest ", name, "") }
     claim if self is :lowest(name) { is_written_between(result, "lowest ", name, "") }
 
-    match self {
-      :words => "words matched"
-      :typos => "typos"
-      :closeness(_) => "word closeness"
-      :field_importance(_) => "field importance"
-      :highest(name) => "highest {escaped(name)}"
-      :lowest(name) => "lowest {escaped(name)}"
-      :match_position => "match position"
-    }
+    criterion_text(self)
   }
 }
 

@@ -3,9 +3,9 @@
 part proofs/decisions
 
 import ./criteria { Candidate, Criterion, Hit, Value, are_same_hits, is_choice_of }
-import ./escaping { escaped, is_plain_line, is_written_between }
 import ./choices { Choices }
 import ./rules { best_points, best_score, survivors, ties, wins_on }
+import ./wording { decision_text, is_plain_line, reason_text }
 
 pub data Ranked {
   id: Int,
@@ -20,11 +20,27 @@ pub data Ranked {
 // Why one candidate comes before another. The winner and the loser are their ids.
 pub data Decision { winner: Int, loser: Int, reason: Reason }
 
+Decision is Shown {
+  fn text(self) -> Text {
+    claim is_plain_line(result)
+
+    decision_text(self)
+  }
+}
+
 pub type Reason =
   // The winner is better on the first criterion on which the two differ.
   | better_score(Difference)
   // They tie on every criterion.
   | lower_id
+
+Reason is Shown {
+  fn text(self) -> Text {
+    claim is_plain_line(result)
+
+    reason_text(self)
+  }
+}
 
 pub data Difference {
   index: Size,  // The criterion's place in the list, from 0.
@@ -224,43 +240,4 @@ fn win(winner: Ranked, loser: Ranked, index: Size, criterion: Criterion) -> Deci
   }
 
   Decision { winner: winner.id, loser: loser.id, reason: :better_score(difference) }
-}
-
-Decision is Shown {
-  fn text(self) -> Text {
-    claim is_plain_line(result)
-
-    proof escaping.printable_ascii_is_plain(signed_decimal(@winner))
-    proof escaping.printable_ascii_is_plain(signed_decimal(@loser))  // Both ids are numbers.
-    reason = "{@reason}"
-    proof escaping.parts_make_a_plain_line("{@winner}", " beats ", "{@loser}", " on ", reason)
-    "{@winner} beats {@loser} on {reason}"
-  }
-}
-
-Reason is Shown {
-  fn text(self) -> Text {
-    claim is_plain_line(result)
-
-    :better_score(difference) = self else return "lower id, after a tie on every criterion"
-    winner = score_text(difference.winner_score)
-    loser = score_text(difference.loser_score)
-    criterion = "{difference.criterion}"
-    proof escaping.parts_make_a_plain_line(criterion, ": ", winner, " against ", loser)
-    "{criterion}: {winner} against {loser}"
-  }
-}
-
-fn score_text(score: Value?) -> Text {
-  claim is_plain_line(result)
-  claim if score is some(:text(text)) { is_written_between(result, `"`, text, `"`) }
-
-  match score {
-    some(:number(number)) => {
-      proof escaping.printable_ascii_is_plain(signed_decimal(number))
-      "{number}"
-    }
-    some(:text(text)) => "\"{escaped(text)}\""
-    none => "no value"
-  }
 }

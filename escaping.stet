@@ -1,9 +1,9 @@
 // How a text that came from outside is written in a sentence, so that it can't pass for more of the
 // sentence or for another line of a log, or turn the rest of the line backward.
 
-part proofs/escaping
+part of wording
 
-internal fn escaped(text: Str) -> Text {
+fn escaped(text: Str) -> Text {
   claim is_plain_line(result), read_back(result) == some(text.bytes)
 
   var written = ""

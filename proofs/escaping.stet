@@ -1,14 +1,14 @@
 // Why a text that's built from pieces is a plain line, and reads back, if each piece does.
 
-part of escaping
+part of wording
 
 // A decision and a reason each have five parts.
-internal proof fn parts_make_a_plain_line(a: [u8], b: [u8], c: [u8], d: [u8], e: [u8]) {
+proof fn parts_make_a_plain_line(a: [u8], b: [u8], c: [u8], d: [u8], e: [u8]) {
   require is_plain_line(a), is_plain_line(b), is_plain_line(c), is_plain_line(d), is_plain_line(e)
   claim is_plain_line(a + b + c + d + e)
 }
 
-internal proof fn printable_ascii_is_plain(text: [u8]) {
+proof fn printable_ascii_is_plain(text: [u8]) {
   require every byte in text { ' ' <= byte <= '~' }
   decreases text.size
   claim is_plain_line(text)
