@@ -6,9 +6,9 @@ part capping, proofs/buckets, proofs/capping, proofs/stand_ins
 
 import ./counting
 import ./criteria { Candidate, Criterion, Value }
-import ./decisions { are_survivors, surviving_choices }
 import ./families { are_family_numbers, count_members, size_says_who_is_shown }
 import ./choices { Choices }
+import ./narrowing { are_survivors, surviving_choices }
 import ./rules { Search, beats, best_score, group_reaches, have_unique_ids, leads, place, ties }
 
 internal data Selection {
@@ -157,7 +157,7 @@ fn Contender.face(edit self, criteria: [Criterion], level: Size, candidate: Cand
     var kept = @kept.take() else surviving_choices(criteria, level, candidate)
     spec before = kept
     points = kept.keep_best(criterion)
-    proof decisions.survivors_are_kept(before, kept, points, criteria, level, candidate)
+    proof narrowing.survivors_are_kept(before, kept, points, criteria, level, candidate)
     if kept.is_small() { @kept = kept }
   }
 

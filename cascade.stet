@@ -8,9 +8,8 @@ must terminate
 
 import ./buckets
 import ./criteria
-import ./decisions {
-  decide, explains, is_best_to_highlight, is_judgement, is_picked, judge, judge_without_highlights,
-}
+import ./decisions { decide, explains, is_judgement, judge, judge_without_highlights }
+import ./highlights { is_best_to_highlight, is_picked }
 import ./families {
   count_members, find_family, number_families, size_says_who_is_shown, sizes_say_how_many_are_shown,
 }

@@ -1,9 +1,9 @@
 // A candidate's full set of scores, and the reason that one candidate beats another.
 
-part proofs/decisions
-
-import ./criteria { Candidate, Criterion, Hit, Value, are_same_hits, is_choice_of }
+import ./criteria { Candidate, Criterion, Hit, Value, is_choice_of }
 import ./choices { Choices }
+import ./highlights { choose_highlights, is_best_to_highlight, is_picked }
+import ./narrowing { surviving_choices }
 import ./rules { best_points, best_score, survivors, ties, wins_on }
 import ./wording { decision_text, is_plain_line, reason_text }
 
@@ -60,41 +60,6 @@ internal spec fn is_judgement(result: Ranked, criteria: [Criterion], candidate: 
     }
 }
 
-// Whether no other choice that earns the same scores is better to highlight.
-internal spec fn is_best_to_highlight(
-  hits: [Hit],
-  criteria: [Criterion],
-  candidate: Candidate,
-) -> Bool {
-  opaque
-  every other: List<Hit> {
-    if is_choice_of(candidate.hits, other) and earn_the_same(criteria, other, hits) {
-      highlights_as_well(hits, other)
-    }
-  }
-}
-
-spec fn earn_the_same(criteria: [Criterion], a: [Hit], b: [Hit]) -> Bool {
-  every criterion in criteria { criterion.exact_points(a) == criterion.exact_points(b) }
-}
-
-// Whether a has fewer typos than b, or as few and at least as much closeness at a reach of 8. A
-// typo takes a point away, so more points are better on both.
-spec fn highlights_as_well(a: [Hit], b: [Hit]) -> Bool {
-  (Criterion.typos.exact_points(a), Criterion.closeness(8).exact_points(a))
-    >= (Criterion.typos.exact_points(b), Criterion.closeness(8).exact_points(b))
-}
-
-// Whether these are the hits that are highlighted, out of the choices that tie on every criterion.
-internal spec fn is_picked(hits: [Hit], criteria: [Criterion], candidate: Candidate) -> Bool {
-  opaque
-  any start: Choices {
-    start.is_start_of(candidate.hits)
-      and choose_highlights(criteria, start) returns _
-      and choose_highlights(criteria, start) == hits
-  }
-}
-
 // Whether a decision gives the true reason that the winner beats the loser.
 internal spec fn explains(
   decision: Decision,
@@ -136,76 +101,6 @@ fn judge_on(take hits: List<Hit>, criteria: [Criterion], candidate: Candidate) -
   proof rules.survivor_earns_each_score(criteria, criteria.size, candidate, hits)
   scores = criteria.map(criterion => criterion.score(candidate, criterion.points(hits)))
   Ranked { id: candidate.id, hits, scores }
-}
-
-// It's given only the choices, so the order of the candidate's hits can't sway it.
-fn choose_highlights(criteria: [Criterion], take start: Choices) -> List<Hit> {
-  claim every candidate: Candidate {
-    if are_survivors(old start, criteria, 0, candidate) {
-      survivors(criteria, criteria.size, candidate).has(result)
-        and is_best_to_highlight(result, criteria, candidate)
-    }
-  }
-
-  var kept = best_choices(criteria, criteria.size, start)
-  spec tied = kept
-
-  // The owner's criteria have had their say, so these two change no score.
-  _ = kept.keep_best(:typos)
-  _ = kept.keep_best(:closeness(8))
-  hits = kept.pick()
-  prove every candidate: Candidate {
-    if are_survivors(tied, criteria, criteria.size, candidate) {
-      is_best_to_highlight(hits, criteria, candidate)
-    }
-  } by {
-    best_survivor_is_best_to_highlight(hits, tied, criteria, candidate)
-  }
-
-  hits
-}
-
-// Returns a candidate's choices that survive the first `count` criteria.
-internal fn surviving_choices(criteria: [Criterion], count: Size, candidate: Candidate) -> Choices {
-  proved require count <= criteria.size
-  claim are_survivors(result, criteria, count, candidate)
-
-  proof rules.all_survive_at_first(criteria, candidate)
-  best_choices(criteria, count, Choices.new(candidate.hits))
-}
-
-// Returns the choices that are left once the first `count` criteria have kept their best.
-fn best_choices(criteria: [Criterion], count: Size, take kept: Choices) -> Choices {
-  proved require count <= criteria.size
-  claim every candidate: Candidate {
-    if are_survivors(old kept, criteria, 0, candidate) {
-      are_survivors(result, criteria, count, candidate)
-    }
-  }
-
-  claim Choices.keep_best.calls.size
-    == criteria[..count].count(criterion => criterion.weighs_hits())
-
-  for index, criterion in criteria[..count] {
-    // What's kept is just what the rules leave after the criteria so far.
-    invariant every candidate: Candidate {
-      if are_survivors(old kept, criteria, 0, candidate) {
-        are_survivors(kept, criteria, index, candidate)
-      }
-    }
-
-    spec before = kept
-    points = if criterion.depends_on_choice() { kept.keep_best(criterion) } else { 0 }
-    prove every candidate: Candidate {
-      if are_survivors(before, criteria, index, candidate) {
-        are_survivors(kept, criteria, index + 1, candidate)
-      }
-    } by {
-      survivors_are_kept(before, kept, points, criteria, index, candidate)
-    }
-  }
-
-  kept
 }
 
 // Decides between two candidates that were judged on these criteria, given in either order.

@@ -8,7 +8,8 @@ import ./cascade {
   explain_capped, is_capped_result, is_hidden_by, is_visibility_of, rank, rank_capped,
 }
 import ./criteria { found_words, is_choice_of }
-import ./decisions { explains, is_judgement, is_picked }
+import ./decisions { explains, is_judgement }
+import ./highlights { is_picked }
 import ./rules { Search, are_same_candidates, beats, best_score, place, ties, wins_on }
 
 // Any page is the same part of the full ranking, even if the candidates come in another order.

@@ -32,7 +32,7 @@ proof fn one_place_has_one_result(
     rules.same_candidates_have_same_places(criteria, candidates, rearranged, j)
     rules.places_follow_the_order(criteria, candidates, candidates[i], candidates[j])
     rules.same_candidate_has_same_scores(criteria, candidates[i], rearranged[i])
-    decisions.same_hits_have_one_pick(a.hits, b.hits, criteria, candidates[i], rearranged[i])
+    highlights.same_hits_have_one_pick(a.hits, b.hits, criteria, candidates[i], rearranged[i])
   }
 }
 

@@ -50,7 +50,7 @@ proof fn one_shown_place_has_one_result(
     rules.shown_places_follow_the_order(a, x, twin)
     one_id_is_one_candidate(a.candidates, x, twin)
     rules.same_candidate_has_same_scores(a.criteria, x, y)
-    decisions.same_hits_have_one_pick(first.ranked.hits, second.ranked.hits, a.criteria, x, y)
+    highlights.same_hits_have_one_pick(first.ranked.hits, second.ranked.hits, a.criteria, x, y)
   }
 }
 
