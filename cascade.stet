@@ -8,12 +8,13 @@ must terminate
 
 import ./buckets
 import ./criteria
-import ./decisions { decide, explains, is_judgement, judge, judge_without_highlights }
+import ./decisions { Scorecard, decide, explains, scorecard_of }
 import ./highlights { is_best_to_highlight, is_picked }
 import ./families {
   count_members, find_family, number_families, size_says_who_is_shown, sizes_say_how_many_are_shown,
 }
 import ./choices { Choices }
+import ./judging { find_scores, is_judgement, judge }
 import ./rules {
   Search, are_one_family, family_of, group_reaches, have_unique_ids, is_lowest_repeated_id, place,
 }
@@ -24,7 +25,7 @@ pub type WordHits = criteria.WordHits
 pub type Fields = criteria.Fields
 pub type Candidate = criteria.Candidate
 pub type Criterion = criteria.Criterion
-pub type Ranked = decisions.Ranked
+pub type Ranked = judging.Ranked
 pub type Decision = decisions.Decision
 pub type Reason = decisions.Reason
 pub type Difference = decisions.Difference
@@ -116,7 +117,10 @@ pub fn rank(criteria: [Criterion], candidates: [Candidate], offset: Size, limit:
 
   selection = buckets.select(criteria, candidates, offset, end)
   results = selection.indexes.map(index => judge(criteria, candidates[index]))
-  decisions = List.filled_by(results.size - 1, i => decide(criteria, results[i], results[i + 1]))
+  decisions = List.filled_by(results.size - 1, i => {
+    decide(criteria, scorecard_of(results[i]), scorecard_of(results[i + 1]))
+  })
+
   spec on_page = selection.indexes.map(index => candidates[index])
   prove every i, decision in decisions {
     explains(decision, criteria, on_page[i], on_page[i + 1])
@@ -162,7 +166,12 @@ pub fn explain(criteria: [Criterion], a: Candidate, b: Candidate) -> Decision fa
   claim never uses judge  // It highlights no hits, so it doesn't pay to choose them.
 
   if a.id == b.id { fail DuplicateId { id: a.id } }
-  decide(criteria, judge_without_highlights(criteria, a), judge_without_highlights(criteria, b))
+  (a_scores, b_scores) = (find_scores(criteria, a), find_scores(criteria, b))
+  decide(
+    criteria,
+    Scorecard { id: a.id, scores: a_scores },
+    Scorecard { id: b.id, scores: b_scores },
+  )
 }
 
 // A page of the shown list, which is the full ranking without each candidate that has at least the
@@ -282,7 +291,7 @@ pub fn rank_capped(
   })
 
   decisions = List.filled_by(results.size - 1, i => {
-    decide(criteria, results[i].ranked, results[i + 1].ranked)
+    decide(criteria, scorecard_of(results[i].ranked), scorecard_of(results[i + 1].ranked))
   })
 
   spec on_page = selection.indexes.map(index => candidates[index])
@@ -357,9 +366,9 @@ pub fn explain_capped(
 
   // Only its family is scored, and no hits are chosen to highlight.
   claim before buckets.Contender.face(_, _, _, scored) { is_in_family_of(id, search, scored) }
-  claim before judge_without_highlights(_, scored) { is_in_family_of(id, search, scored) }
-  claim never uses Choices.new except [judge_without_highlights, buckets.Contender.face]
-  claim never uses Criterion.score except [judge_without_highlights, buckets.Contender.face]
+  claim before find_scores(_, scored) { is_in_family_of(id, search, scored) }
+  claim never uses Choices.new except [find_scores, buckets.Contender.face]
+  claim never uses Criterion.score except [find_scores, buckets.Contender.face]
 
   check_ids(candidates)
   if cap == 0 { fail ZeroCap {} }

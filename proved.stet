@@ -8,8 +8,9 @@ import ./cascade {
   explain_capped, is_capped_result, is_hidden_by, is_visibility_of, rank, rank_capped,
 }
 import ./criteria { found_words, is_choice_of }
-import ./decisions { explains, is_judgement }
+import ./decisions { explains }
 import ./highlights { is_picked }
+import ./judging { is_judgement }
 import ./rules { Search, are_same_candidates, beats, best_score, place, ties, wins_on }
 
 // Any page is the same part of the full ranking, even if the candidates come in another order.
