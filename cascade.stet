@@ -1,30 +1,40 @@
 // Ranks search matches by an ordered list of criteria, in which each one only breaks the ties that
 // the earlier ones left.
+//
+// This file has all that a caller can use: first the types, and then the four calls, which are
+// `rank`, `explain`, `rank_capped` and `explain_capped`.
 
 pub module
+
+part answers
 
 must not panic
 must terminate
 
 import ./buckets
+import ./choices { Choices }
 import ./criteria
 import ./decisions { Scorecard, decide, explains, scorecard_of }
-import ./highlights { is_best_to_highlight, is_picked }
 import ./families {
   count_members, find_family, number_families, size_says_who_is_shown, sizes_say_how_many_are_shown,
 }
-import ./choices { Choices }
-import ./judging { find_scores, is_judgement, judge }
+import ./judging { find_scores, is_result_for, judge }
 import ./rules {
-  Search, are_one_family, family_of, group_reaches, have_unique_ids, is_lowest_repeated_id, place,
+  Search, are_one_family, group_reaches, have_unique_ids, is_lowest_repeated_id, place,
 }
+import ./unique_ids { check_ids }
 
+// What a caller supplies.
+
+pub type Candidate = criteria.Candidate
+pub type WordHits = criteria.WordHits
 pub type Hit = criteria.Hit
 pub type Value = criteria.Value
-pub type WordHits = criteria.WordHits
-pub type Fields = criteria.Fields
-pub type Candidate = criteria.Candidate
 pub type Criterion = criteria.Criterion
+pub type Fields = criteria.Fields
+
+// What the calls return.
+
 pub type Ranked = judging.Ranked
 pub type Decision = decisions.Decision
 pub type Reason = decisions.Reason
@@ -39,6 +49,33 @@ pub data Page {
   scored: List<Size>,
 }
 
+// A page of the shown list, which is the full ranking without each candidate that has at least the
+// cap's number of its own family ahead of it.
+pub data CappedPage {
+  // The best comes first.
+  results: List<CappedResult>,
+  // decisions[i] says why results[i] beats results[i + 1].
+  decisions: List<Decision>,
+  // For each criterion, how many candidates had to be scored on it to find this page.
+  scored: List<Size>,
+  // The length of the whole shown list.
+  total: Size,
+}
+
+pub data CappedResult {
+  ranked: Ranked,
+  // How many of its family are hidden, in the whole search.
+  hidden: Size,
+}
+
+pub type Visibility =
+  // It's in the shown list.
+  | shown
+  // It's hidden, and this is why its family's last shown member beats it.
+  | hidden(Decision)
+
+// What the calls fail with.
+
 // Two candidates have the same id, so nothing could put them in a stable order. If several ids
 // are repeated, this is the lowest.
 pub data DuplicateId { id: Int }
@@ -46,6 +83,22 @@ pub data DuplicateId { id: Int }
 DuplicateId is Shown {
   fn text(self) -> Text { "two candidates have the id {@id}" }
 }
+
+// A cap of 0 would hide every candidate.
+pub data ZeroCap {}
+
+ZeroCap is Shown {
+  fn text(self) -> Text { "the cap has to be at least 1" }
+}
+
+// No candidate has the id that was asked about.
+pub data UnknownId { id: Int }
+
+UnknownId is Shown {
+  fn text(self) -> Text { "no candidate has the id {@id}" }
+}
+
+// The calls.
 
 // Returns up to `limit` results, after skipping the best `offset` of them. A page that starts past
 // the last candidate is empty.
@@ -64,26 +117,18 @@ pub fn rank(criteria: [Criterion], candidates: [Candidate], offset: Size, limit:
   claim if succeeds {
     every i, ranked in result.results {
       any candidate in candidates {
-        is_judgement(ranked, criteria, candidate)
-          and is_best_to_highlight(ranked.hits, criteria, candidate)
-          and is_picked(ranked.hits, criteria, candidate)
-          and place(criteria, candidates, candidate) == offset + i
+        is_result_at(ranked, offset + i, criteria, candidates, candidate)
       }
     }
   }
 
-  // Each pair of neighbors has its true reason.
-  claim if succeeds { result.decisions.size == max(result.results.size - 1, 0) }
   claim if succeeds {
-    every i, decision in result.decisions {
-      any winner in candidates {
-        any loser in candidates {
-          winner.id == result.results[i].id
-            and loser.id == result.results[i + 1].id
-            and explains(decision, criteria, winner, loser)
-        }
-      }
-    }
+    explain_neighbors(
+      result.decisions,
+      result.results.map(ranked => ranked.id),
+      criteria,
+      candidates,
+    )
   }
 
   // Only the page's own results are judged in full. Anyone else faces a criterion only if it has
@@ -133,26 +178,6 @@ pub fn rank(criteria: [Criterion], candidates: [Candidate], offset: Size, limit:
   Page { results, decisions, scored: selection.scored }
 }
 
-fn check_ids(candidates: [Candidate]) fails DuplicateId {
-  claim succeeds == have_unique_ids(candidates)
-  claim if fails DuplicateId(refused) { is_lowest_repeated_id(candidates, refused.id) }
-
-  // Stopping at the first repeat would make the failure depend on the candidates' order.
-  var seen = Set<Int>(), lowest: Int? = none
-  for at, candidate in candidates {
-    invariant every id: Int {
-      seen.has(id) == any i in 0..at { candidates[i].id == id }
-    }
-
-    invariant (lowest is none) == have_unique_ids(candidates[..at])
-    invariant if lowest is some(id) { is_lowest_repeated_id(candidates[..at], id) }
-
-    if not seen.add(candidate.id) { lowest = min(candidate.id, lowest else candidate.id) }
-  }
-
-  if lowest is some(id) { fail DuplicateId { id } }
-}
-
 // Says which of any two candidates comes first, and why.
 pub fn explain(criteria: [Criterion], a: Candidate, b: Candidate) -> Decision fails DuplicateId {
   claim terminates
@@ -172,32 +197,6 @@ pub fn explain(criteria: [Criterion], a: Candidate, b: Candidate) -> Decision fa
     Scorecard { id: a.id, scores: a_scores },
     Scorecard { id: b.id, scores: b_scores },
   )
-}
-
-// A page of the shown list, which is the full ranking without each candidate that has at least the
-// cap's number of its own family ahead of it.
-pub data CappedPage {
-  // The best comes first.
-  results: List<CappedResult>,
-  // decisions[i] says why results[i] beats results[i + 1].
-  decisions: List<Decision>,
-  // For each criterion, how many candidates had to be scored on it to find this page.
-  scored: List<Size>,
-  // The length of the whole shown list.
-  total: Size,
-}
-
-pub data CappedResult {
-  ranked: Ranked,
-  // How many of its family are hidden, in the whole search.
-  hidden: Size,
-}
-
-// A cap of 0 would hide every candidate.
-pub data ZeroCap {}
-
-ZeroCap is Shown {
-  fn text(self) -> Text { "the cap has to be at least 1" }
 }
 
 // Like `rank`, but shows only the best `cap` members of each family. Candidates with the same value
@@ -230,23 +229,18 @@ pub fn rank_capped(
   }
 
   claim if succeeds {
-    every i, shown in result.results {
-      any candidate in candidates { is_capped_result(shown, offset + i, search, candidate) }
+    every i, capped in result.results {
+      any candidate in candidates { is_capped_result_at(capped, offset + i, search, candidate) }
     }
   }
 
-  // Each pair of neighbors has its true reason.
-  claim if succeeds { result.decisions.size == max(result.results.size - 1, 0) }
   claim if succeeds {
-    every i, decision in result.decisions {
-      any winner in candidates {
-        any loser in candidates {
-          winner.id == result.results[i].ranked.id
-            and loser.id == result.results[i + 1].ranked.id
-            and explains(decision, criteria, winner, loser)
-        }
-      }
-    }
+    explain_neighbors(
+      result.decisions,
+      result.results.map(capped => capped.ranked.id),
+      criteria,
+      candidates,
+    )
   }
 
   // As in `rank`, only the page's results and those that have tied with one are scored.
@@ -295,7 +289,9 @@ pub fn rank_capped(
   })
 
   spec on_page = selection.indexes.map(index => candidates[index])
-  prove every i, shown in results { is_capped_result(shown, offset + i, search, on_page[i]) } by {
+  prove every i, capped in results {
+    is_capped_result_at(capped, offset + i, search, on_page[i])
+  } by {
     size_says_who_is_shown(search, families, families[selection.indexes[i]])
   }
 
@@ -308,34 +304,6 @@ pub fn rank_capped(
   }
 
   CappedPage { results, decisions, scored: selection.scored, total }
-}
-
-// Whether this candidate has this place in the shown list, and the result is what `rank` gives it,
-// with its family's hidden count.
-internal spec fn is_capped_result(
-  shown: CappedResult,
-  at: Int,
-  search: Search,
-  candidate: Candidate,
-) -> Bool {
-  search.shows_in_place(candidate, at)
-    and is_judgement(shown.ranked, search.criteria, candidate)
-    and is_best_to_highlight(shown.ranked.hits, search.criteria, candidate)
-    and is_picked(shown.ranked.hits, search.criteria, candidate)
-    and shown.hidden == search.hidden_count(candidate)
-}
-
-pub type Visibility =
-  // It's in the shown list.
-  | shown
-  // It's hidden, and this is why its family's last shown member beats it.
-  | hidden(Decision)
-
-// No candidate has the id that was asked about.
-pub data UnknownId { id: Int }
-
-UnknownId is Shown {
-  fn text(self) -> Text { "no candidate has the id {@id}" }
 }
 
 // Says whether `rank_capped` shows the candidate with this id on any page, and if it doesn't, why.
@@ -385,30 +353,4 @@ pub fn explain_capped(
   if last_shown.id == id { return :shown }
   decision = explain(criteria, last_shown, asked)
   if decision.winner == id { :shown } else { :hidden(decision) }
-}
-
-internal spec fn is_visibility_of(answer: Visibility, search: Search, asked: Candidate) -> Bool {
-  match answer {
-    :shown => search.shows(asked)
-    :hidden(decision) => not search.shows(asked)
-      and any winner in search.candidates { is_hidden_by(winner, decision, search, asked) }
-  }
-}
-
-// Whether the winner is the last shown member of the loser's family, and this is why it wins.
-internal spec fn is_hidden_by(
-  winner: Candidate,
-  decision: Decision,
-  search: Search,
-  loser: Candidate,
-) -> Bool {
-  are_one_family(search.attribute, winner, loser)
-    and search.place_in_family(winner) == search.cap - 1
-    and explains(decision, search.criteria, winner, loser)
-}
-
-spec fn is_in_family_of(id: Int, search: Search, candidate: Candidate) -> Bool {
-  any asked in search.candidates {
-    asked.id == id and are_one_family(search.attribute, candidate, asked)
-  }
 }

@@ -18,8 +18,7 @@ pub data Ranked {
 
 // Makes a page's result for a candidate: its scores, and the hits to highlight.
 internal fn judge(criteria: [Criterion], candidate: Candidate) -> Ranked {
-  claim is_judgement(result, criteria, candidate), is_picked(result.hits, criteria, candidate)
-  claim is_best_to_highlight(result.hits, criteria, candidate)
+  claim is_result_for(result, criteria, candidate)
 
   proof rules.all_survive_at_first(criteria, candidate)
   hits = choose_highlights(criteria, Choices.new(candidate.hits))
@@ -64,4 +63,15 @@ internal spec fn is_judgement(result: Ranked, criteria: [Criterion], candidate: 
     and every index, criterion in criteria {
       criterion.exact_points(result.hits) == best_points(criteria, index, candidate)
     }
+}
+
+// Whether this is the one right result for a candidate, down to the hits that it highlights.
+internal spec fn is_result_for(
+  ranked: Ranked,
+  criteria: [Criterion],
+  candidate: Candidate,
+) -> Bool {
+  is_judgement(ranked, criteria, candidate)
+    and is_best_to_highlight(ranked.hits, criteria, candidate)
+    and is_picked(ranked.hits, criteria, candidate)
 }

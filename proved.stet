@@ -5,11 +5,12 @@ part proved_capped, proofs/proved, proofs/proved_capped
 
 import ./cascade {
   Candidate, CappedResult, Criterion, Decision, Difference, Hit, Ranked, Visibility, explain,
-  explain_capped, is_capped_result, is_hidden_by, is_visibility_of, rank, rank_capped,
+  explain_capped, is_capped_result_at, is_hidden_by, is_result_at, is_visibility_of, rank,
+  rank_capped,
 }
 import ./criteria { found_words, is_choice_of }
 import ./decisions { explains }
-import ./highlights { is_picked }
+import ./highlights
 import ./judging { is_judgement }
 import ./rules { Search, are_same_candidates, beats, best_score, place, ties, wins_on }
 

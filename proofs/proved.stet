@@ -35,15 +35,3 @@ proof fn one_place_has_one_result(
     highlights.same_hits_have_one_pick(a.hits, b.hits, criteria, candidates[i], rearranged[i])
   }
 }
-
-spec fn is_result_at(
-  ranked: Ranked,
-  at: Int,
-  criteria: [Criterion],
-  candidates: [Candidate],
-  candidate: Candidate,
-) -> Bool {
-  is_judgement(ranked, criteria, candidate)
-    and is_picked(ranked.hits, criteria, candidate)
-    and place(criteria, candidates, candidate) == at
-}

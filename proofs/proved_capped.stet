@@ -40,12 +40,12 @@ proof fn one_shown_place_has_one_result(
   second: CappedResult,
 ) {
   require are_same_search(a, b), rules.have_unique_ids(a.candidates)
-  require any x in a.candidates { is_capped_result(first, at, a, x) }
-  require any y in b.candidates { is_capped_result(second, at, b, y) }
+  require any x in a.candidates { is_capped_result_at(first, at, a, x) }
+  require any y in b.candidates { is_capped_result_at(second, at, b, y) }
   claim first == second
 
-  if a.candidates.first_where(each => is_capped_result(first, at, a, each)) is some(x)
-      and b.candidates.first_where(each => is_capped_result(second, at, b, each)) is some(y)
+  if a.candidates.first_where(each => is_capped_result_at(first, at, a, each)) is some(x)
+      and b.candidates.first_where(each => is_capped_result_at(second, at, b, each)) is some(y)
       and a.candidates.first_where(each => is_twin(a, each, b, y)) is some(twin) {
     rules.shown_places_follow_the_order(a, x, twin)
     one_id_is_one_candidate(a.candidates, x, twin)
