@@ -2,7 +2,7 @@
 // buckets into finer ones. A bucket that lies wholly before or after the page is dropped, so the
 // later criteria never look at its members.
 
-part capping, proofs/buckets, proofs/capping, proofs/stand_ins
+part capping, contenders, proofs/buckets, proofs/capping, proofs/stand_ins
 
 import ./counting
 import ./criteria { Candidate, Criterion, Value }
@@ -17,20 +17,6 @@ internal data Selection {
   // How many candidates were scored on each criterion.
   scored: List<Size>,
 }
-
-// A candidate that may still be on the page.
-type Contender {
-  index: Size,
-  // Contenders share a bucket if they have tied on every criterion so far. Lower is better.
-  bucket: Size = 0,
-  // Its score on the latest criterion.
-  score: Value? = none,
-  // The choices that earned it its bucket. They aren't built until a criterion needs them,
-  // and if they're too large to hold, they're built again for the next one that does.
-  kept: Choices? = none,
-}
-  // All the tied candidates are held at once, so none may take more room for a longer reach.
-  claim if @kept is some(kept) { kept.has_few_links() }
 
 // Selects the candidates whose places in the full ranking are in start..end.
 internal fn select(
@@ -120,48 +106,6 @@ fn score_all(
   }
 
   for edit contender in contenders { contender.face(criteria, level, candidates[contender.index]) }
-}
-
-// Scores a contender on criteria[level], and keeps only the choices that earn that score.
-fn Contender.face(edit self, criteria: [Criterion], level: Size, candidate: Candidate) {
-  proved require level < criteria.size, is_current(self, criteria, level, candidate)
-  claim is_current(self, criteria, level + 1, candidate)
-  claim @score == best_score(criteria, level, candidate)
-  claim @index == old @index, @bucket == old @bucket
-
-  // It works out that one criterion, for that one candidate. It only repeats the earlier ones if
-  // what they left was too large to hold.
-  spec was_dropped = old @kept is none and criteria[..level].any(earlier => earlier.weighs_hits())
-
-  claim before Choices.keep_best(_, criterion) {
-    criterion == criteria[level] or (was_dropped and criteria[..level].has(criterion))
-  }
-
-  claim before Criterion.score(criterion, scored, _) {
-    criterion == criteria[level] and identical(scored, candidate)
-  }
-
-  claim Choices.keep_best.calls.size <= if was_dropped { level + 1 } else { 1 }
-  claim if criteria[level].weighs_hits() {
-    @kept is not none or Choices.is_small returned false
-  } else {
-    identical(@kept, old @kept)
-  }
-
-  claim never uses Criterion.hit_points except [Choices.keep_best]
-  claim never uses Criterion.pair_points except [Choices.keep_best]
-
-  criterion = criteria[level]
-  var points = 0
-  if criterion.depends_on_choice() {
-    var kept = @kept.take() else surviving_choices(criteria, level, candidate)
-    spec before = kept
-    points = kept.keep_best(criterion)
-    proof narrowing.survivors_are_kept(before, kept, points, criteria, level, candidate)
-    if kept.is_small() { @kept = kept }
-  }
-
-  @score = criterion.score(candidate, points)
 }
 
 // Orders each bucket by its members' latest scores, and gives each score a bucket of its own.

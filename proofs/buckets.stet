@@ -2,8 +2,7 @@
 
 part of buckets
 
-// Whether any choices that a contender holds are just those that survive the first `count`
-// criteria.
+// Whether a contender's `choices` are right for one that has faced the first `count` criteria.
 spec fn is_current(
   contender: Contender,
   criteria: [Criterion],
@@ -11,8 +10,11 @@ spec fn is_current(
   candidate: Candidate,
 ) -> Bool {
   opaque
-  0 <= count <= criteria.size
-    and if contender.kept is some(kept) { are_survivors(kept, criteria, count, candidate) }
+  0 <= count <= criteria.size and match contender.choices {
+    :not_built => criteria[..count].all(earlier => not earlier.weighs_hits())
+    :held(held) => are_survivors(held, criteria, count, candidate)
+    :too_large => criteria[..count].any(earlier => earlier.weighs_hits())
+  }
 }
 
 spec fn are_current(

@@ -57,7 +57,7 @@ spec fn stand_ins_of(contenders: [Contender], families: [Size], room: [Size]) ->
 
 // It names every field, since a default counts as ordinary code (see slow/strict_caller.sh).
 spec fn unscored(index: Size, bucket: Size) -> Contender {
-  Contender { index, bucket, score: none, kept: none }
+  Contender { index, bucket, score: none, choices: :not_built }
 }
 
 proof fn stand_ins_are_in_order(contenders: [Contender], families: [Size], room: [Size]) {
