@@ -33,13 +33,6 @@ type Node {
 // Whether this choice is still in the running.
 internal spec fn Choices.has(self, choice: [Hit]) -> Bool { has_choice(@columns, choice) }
 
-// Whether there are at most two links for each hit, so that the hits alone limit the room it takes.
-internal spec fn Choices.has_few_links(self) -> Bool {
-  opaque
-  @columns.sum(column => column.sum(node => node.links.size))
-    <= 2 * @columns.sum(column => column.size)
-}
-
 // Whether this is what `new` makes of these hits.
 internal spec fn Choices.is_start_of(self, hits: [List<Hit>]) -> Bool {
   opaque
@@ -74,11 +67,11 @@ fn column_of(hits: [Hit]) -> List<Node> {
 // Keeps only the choices that earn the most points on this criterion, and returns that many.
 internal fn Choices.keep_best(edit self, criterion: Criterion) -> Int {
   claim every choice: List<Hit> {
-    if (old self).has(choice) { criterion.exact_points(choice) <= result }
+    if (old self).has(choice) { criterion.spec_points(choice) <= result }
   }
 
   claim every choice: List<Hit> {
-    @has(choice) == ((old self).has(choice) and criterion.exact_points(choice) == result)
+    @has(choice) == ((old self).has(choice) and criterion.spec_points(choice) == result)
   }
 
   claim any choice: List<Hit> { @has(choice) }
@@ -262,9 +255,15 @@ fn Node.points_on_to(self, next: Hit, criterion: Criterion) -> Int {
 
 // Whether it's small enough to hold while other candidates are scored. It isn't if many steps tie,
 // as they do when words come in long runs.
+//
+// The limit is two links for each hit. In ordinary text, a hit keeps a link from one neighbor, or
+// from one on each side if they tie, so that text is held. And two links add only 16 bytes to a
+// hit's 50 or so, so a tied candidate takes about as much room at any reach.
 internal fn Choices.is_small(self) -> Bool {
-  claim result == @has_few_links()
+  claim result == @spec_is_small()
 
+  // No real count of hits overflows an Int, but the prover only knows a limit for each column, and
+  // `must not panic` needs a proof. An i128 holds the sum of those limits.
   var room = 2 * @columns.sum(column => i128(column.size))
   for column in @columns {
     for node in column {
@@ -274,6 +273,13 @@ internal fn Choices.is_small(self) -> Bool {
   }
 
   true
+}
+
+// Whether there are at most two links for each hit, so that the hits alone limit the room it takes.
+internal spec fn Choices.spec_is_small(self) -> Bool {
+  opaque
+  @columns.sum(column => column.sum(node => node.links.size))
+    <= 2 * @columns.sum(column => column.size)
 }
 
 // Returns one of the choices that are left, by walking back from the last word.

@@ -11,7 +11,7 @@ type Contender {
   choices: Holding = :not_built,
 }
   // All the tied candidates are held at once, so none may take more room for a longer reach.
-  claim if @choices is :held(held) { held.has_few_links() }
+  claim if @choices is :held(held) { held.spec_is_small() }
 
 // What has become of the choices that earned a contender its bucket.
 type Holding =
@@ -45,7 +45,7 @@ fn Contender.face(edit self, criteria: [Criterion], level: Size, candidate: Cand
   }
 
   claim Choices.keep_best.calls.size <= if old @choices is :too_large { level + 1 } else { 1 }
-  claim if criteria[level].weighs_hits() {
+  claim if criteria[level].spec_weighs_hits() {
     @choices is :held(_) or (@choices is :too_large and Choices.is_small returned false)
   } else {
     identical(@choices, old @choices)
@@ -56,7 +56,7 @@ fn Contender.face(edit self, criteria: [Criterion], level: Size, candidate: Cand
 
   criterion = criteria[level]
   var points = 0
-  if criterion.depends_on_choice() {
+  if criterion.weighs_hits() {
     var left = match replace(edit @choices, :not_built) {
       :held(held) => held
       :not_built | :too_large => surviving_choices(criteria, level, candidate)

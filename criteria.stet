@@ -58,7 +58,9 @@ Criterion is Shown {
 }
 
 // Whether a candidate's score can differ from one choice of its hits to another.
-internal fn Criterion.depends_on_choice(self) -> Bool {
+internal fn Criterion.weighs_hits(self) -> Bool {
+  claim result == @spec_weighs_hits()
+
   match self {
     :typos | :closeness(_) | :field_importance(_) | :match_position => true
     :words | :highest(_) | :lowest(_) => false
@@ -94,11 +96,11 @@ internal fn Criterion.pair_points(self, first: Hit, second: Hit) -> Int {
 // The points that a choice earns.
 internal fn Criterion.points(self, hits: [Hit]) -> Int {
   proved require hits.size <= longest_list
-  claim result == @exact_points(hits)
+  claim result == @spec_points(hits)
 
   var total = 0
   for at, hit in hits {
-    invariant total == @exact_points(hits[..at])
+    invariant total == @spec_points(hits[..at])
 
     proof points_add_up(self, hits, at)  // Each formula is a sum over hits or over pairs.
     total += @hit_points(hit, is_first_word: at == 0)
@@ -113,7 +115,7 @@ internal fn Criterion.points(self, hits: [Hit]) -> Int {
 internal fn Criterion.score(self, candidate: Candidate, points: Int) -> Value? {
   require points > Int.min_value()
   claim never panics
-  claim result == @exact_score(candidate, points)
+  claim result == @spec_score(candidate, points)
 
   match self {
     :words => :number(candidate.hits.count(hits => not hits.is_empty()))
@@ -128,7 +130,7 @@ internal fn Criterion.score(self, candidate: Candidate, points: Int) -> Value? {
 // Whether score a is better than score b. In either direction, numbers come before texts and a
 // missing score comes last, so that a product with no price is never taken for the cheapest.
 internal fn Criterion.prefers(self, a: Value?, b: Value?) -> Bool {
-  claim result == @puts_first(a, b)
+  claim result == @spec_prefers(a, b)
 
   first = a else return false
   second = b else return true

@@ -1,5 +1,6 @@
 // The table of criteria in README.md, in words that claims can use. The code in criteria.stet is
 // proved to agree with it. Nothing here may call that code, or one slip would change both.
+// A function named spec_x here is what the code's x is claimed to return.
 
 part of criteria
 
@@ -36,7 +37,7 @@ internal spec fn Criterion.rewards_pair(self, first: Hit, second: Hit) -> Bool {
 }
 
 // Whether a criterion gives points to the hits that are chosen.
-internal spec fn Criterion.weighs_hits(self) -> Bool {
+internal spec fn Criterion.spec_weighs_hits(self) -> Bool {
   self is not :words | :highest(_) | :lowest(_)
 }
 
@@ -48,7 +49,7 @@ spec fn importance_of(hit: Hit, fields: [u32]) -> Int {
 
 // The points that a choice earns. More is always better, so each typo takes one away, and
 // so does each position before the first matched word.
-internal spec fn Criterion.exact_points(self, hits: [Hit]) -> Int {
+internal spec fn Criterion.spec_points(self, hits: [Hit]) -> Int {
   opaque
 
   claim -255 * hits.size - u32.max_value() <= result <= longest_list * hits.size
@@ -73,7 +74,7 @@ spec fn total_closeness(hits: [Hit], reach: Int) -> Int {
 }
 
 // The score of a candidate whose chosen hits earn these points.
-internal spec fn Criterion.exact_score(self, candidate: Candidate, points: Int) -> Value? {
+internal spec fn Criterion.spec_score(self, candidate: Candidate, points: Int) -> Value? {
   // No candidate's hits earn this many, but a spec function needs a value for every input.
   if points.abs() > Int.max_value() { return none }
   match self {
@@ -86,7 +87,7 @@ internal spec fn Criterion.exact_score(self, candidate: Candidate, points: Int) 
 }
 
 // Whether score a comes before score b.
-internal spec fn Criterion.puts_first(self, a: Value?, b: Value?) -> Bool {
+internal spec fn Criterion.spec_prefers(self, a: Value?, b: Value?) -> Bool {
   if kind_of(a) != kind_of(b) { return kind_of(a) < kind_of(b) }
   match self {
     :words | :closeness(_) | :field_importance(_) | :highest(_) => is_less(b, a)

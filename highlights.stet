@@ -50,14 +50,14 @@ internal spec fn is_best_to_highlight(
 }
 
 spec fn earn_the_same(criteria: [Criterion], a: [Hit], b: [Hit]) -> Bool {
-  every criterion in criteria { criterion.exact_points(a) == criterion.exact_points(b) }
+  every criterion in criteria { criterion.spec_points(a) == criterion.spec_points(b) }
 }
 
 // Whether a has fewer typos than b, or as few and at least as much closeness at a reach of 8. A
 // typo takes a point away, so more points are better on both.
 spec fn highlights_as_well(a: [Hit], b: [Hit]) -> Bool {
-  (Criterion.typos.exact_points(a), Criterion.closeness(8).exact_points(a))
-    >= (Criterion.typos.exact_points(b), Criterion.closeness(8).exact_points(b))
+  (Criterion.typos.spec_points(a), Criterion.closeness(8).spec_points(a))
+    >= (Criterion.typos.spec_points(b), Criterion.closeness(8).spec_points(b))
 }
 
 // Whether these are the very hits that `choose_highlights` picks, of those that are equally good.

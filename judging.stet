@@ -61,7 +61,7 @@ internal spec fn is_judgement(result: Ranked, criteria: [Criterion], candidate: 
     and are_scores_of(result.scores, criteria, candidate)
     and is_choice_of(candidate.hits, result.hits)
     and every index, criterion in criteria {
-      criterion.exact_points(result.hits) == best_points(criteria, index, candidate)
+      criterion.spec_points(result.hits) == best_points(criteria, index, candidate)
     }
 }
 

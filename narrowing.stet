@@ -37,7 +37,7 @@ internal fn narrow(take choices: Choices, criteria: [Criterion], count: Size) ->
   }
 
   claim Choices.keep_best.calls.size
-    == criteria[..count].count(criterion => criterion.weighs_hits())
+    == criteria[..count].count(criterion => criterion.spec_weighs_hits())
 
   for index, criterion in criteria[..count] {
     // What's left is just what the rules leave after the criteria so far.
@@ -48,7 +48,7 @@ internal fn narrow(take choices: Choices, criteria: [Criterion], count: Size) ->
     }
 
     spec before = choices
-    points = if criterion.depends_on_choice() { choices.keep_best(criterion) } else { 0 }
+    points = if criterion.weighs_hits() { choices.keep_best(criterion) } else { 0 }
     prove every candidate: Candidate {
       if are_survivors(before, criteria, index, candidate) {
         are_survivors(choices, criteria, index + 1, candidate)

@@ -134,10 +134,10 @@ pub proof fn no_other_choice_is_better(
   require is_judgement(ranked, criteria, candidate), is_choice_of(candidate.hits, other)
   require index < criteria.size
   require every earlier in criteria[..index] {
-    earlier.exact_points(other) == earlier.exact_points(ranked.hits)
+    earlier.spec_points(other) == earlier.spec_points(ranked.hits)
   }
 
-  claim criteria[index].exact_points(other) <= criteria[index].exact_points(ranked.hits)
+  claim criteria[index].spec_points(other) <= criteria[index].spec_points(ranked.hits)
 
   rules.survivor_earns_each_score(criteria, index, candidate, other)
 }
@@ -286,7 +286,7 @@ pub proof fn the_first_found_words_earliest_place_counts(
   choice = [earliest] + found_words(candidate.hits)[1..].map(hits => hits[0])
   rules.survivor_earns_each_score(criteria, 0, candidate, choice)
   prove every other in rules.survivors(criteria, 0, candidate) {
-    criteria[0].exact_points(other) <= -Int(earliest.position)
+    criteria[0].spec_points(other) <= -Int(earliest.position)
   } by {
     rules.survivor_earns_each_score(criteria, 0, candidate, other)
   }
@@ -296,7 +296,7 @@ pub proof fn the_first_found_words_earliest_place_counts(
 fn wins(criterion: Criterion, hits: [Hit], others: [Hit]) -> Bool {
   proved require criterion is :typos | :closeness(_) | :field_importance(_) | :match_position
   proved require if criterion is :match_position { hits.size > 0 and others.size > 0 }
-  claim succeeds and result == (criterion.exact_points(hits) > criterion.exact_points(others))
+  claim succeeds and result == (criterion.spec_points(hits) > criterion.spec_points(others))
 
   rival = Candidate { id: 1, hits: others.map(hit => [hit]) }
   candidate = Candidate { id: 2, hits: hits.map(hit => [hit]) }

@@ -17,11 +17,11 @@ spec fn all_choices(words: [List<Hit>]) -> [List<Hit>] {
 
 // The most points that a criterion gives to any of these choices.
 spec fn most_points(criterion: Criterion, choices: [List<Hit>]) -> Int {
-  claim every choice in choices { criterion.exact_points(choice) <= result }
-  claim choices.size == 0 or any choice in choices { criterion.exact_points(choice) == result }
+  claim every choice in choices { criterion.spec_points(choice) <= result }
+  claim choices.size == 0 or any choice in choices { criterion.spec_points(choice) == result }
 
   last = choices.last() else return 0
-  points = criterion.exact_points(last)
+  points = criterion.spec_points(last)
   if choices.size == 1 {
     points
   } else {
@@ -37,7 +37,7 @@ internal spec fn survivors(criteria: [Criterion], count: Int, candidate: Candida
   if count == 0 { return all_choices(found_words(candidate.hits)) }
   criterion = criteria[count - 1]
   before = survivors(criteria, count - 1, candidate)
-  before.filter(choice => criterion.exact_points(choice) == most_points(criterion, before))
+  before.filter(choice => criterion.spec_points(choice) == most_points(criterion, before))
 }
 
 internal spec fn best_points(criteria: [Criterion], index: Int, candidate: Candidate) -> Int {
@@ -52,7 +52,7 @@ internal spec fn best_score(criteria: [Criterion], index: Int, candidate: Candid
 
   require 0 <= index < criteria.size
 
-  criteria[index].exact_score(candidate, best_points(criteria, index, candidate))
+  criteria[index].spec_score(candidate, best_points(criteria, index, candidate))
 }
 
 // Whether a and b have the same scores on the first `count` criteria.
@@ -69,7 +69,7 @@ internal spec fn wins_on(criteria: [Criterion], index: Int, a: Candidate, b: Can
   require 0 <= index < criteria.size
 
   ties(criteria, index, a, b)
-    and criteria[index].puts_first(best_score(criteria, index, a), best_score(criteria, index, b))
+    and criteria[index].spec_prefers(best_score(criteria, index, a), best_score(criteria, index, b))
 }
 
 // Whether a wins on one of the first `count` criteria.

@@ -11,9 +11,9 @@ spec fn is_current(
 ) -> Bool {
   opaque
   0 <= count <= criteria.size and match contender.choices {
-    :not_built => criteria[..count].all(earlier => not earlier.weighs_hits())
+    :not_built => criteria[..count].all(earlier => not earlier.spec_weighs_hits())
     :held(held) => are_survivors(held, criteria, count, candidate)
-    :too_large => criteria[..count].any(earlier => earlier.weighs_hits())
+    :too_large => criteria[..count].any(earlier => earlier.spec_weighs_hits())
   }
 }
 
@@ -173,7 +173,7 @@ proof fn earlier_buckets_beat_later_ones(
 }
 
 spec fn goes_before(a: Contender, b: Contender, criterion: Criterion) -> Bool {
-  if a.bucket == b.bucket { criterion.puts_first(a.score, b.score) } else { a.bucket < b.bucket }
+  if a.bucket == b.bucket { criterion.spec_prefers(a.score, b.score) } else { a.bucket < b.bucket }
 }
 
 spec fn is_renumbering(before: [Contender], after: [Contender], criterion: Criterion) -> Bool {

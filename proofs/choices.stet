@@ -339,12 +339,12 @@ proof fn narrowing_keeps_best_prefix(
   require spells(before, path, choice), spells(after, path, choice), 0 <= word < after.size
   decreases word
   claim if gets_to(before, path, word) {
-    criterion.exact_points(choice[..word + 1]) <= after[word][path[word]].points
+    criterion.spec_points(choice[..word + 1]) <= after[word][path[word]].points
   }
 
   claim gets_to(after, path, word)
     == (gets_to(before, path, word)
-      and criterion.exact_points(choice[..word + 1]) == after[word][path[word]].points)
+      and criterion.spec_points(choice[..word + 1]) == after[word][path[word]].points)
 
   points_add_up(criterion, choice, word)
   if word > 0 {
@@ -369,9 +369,9 @@ proof fn narrowing_keeps_best_path(
   choice: [Hit],
 ) {
   require is_narrowing(before, after, criterion, after.size, points)
-  claim if is_path_of(before, path, choice) { criterion.exact_points(choice) <= points }
+  claim if is_path_of(before, path, choice) { criterion.spec_points(choice) <= points }
   claim is_path_of(after, path, choice)
-    == (is_path_of(before, path, choice) and criterion.exact_points(choice) == points)
+    == (is_path_of(before, path, choice) and criterion.spec_points(choice) == points)
 
   if after.size > 0 and spells(before, path, choice) {
     last = after.size - 1
@@ -387,19 +387,19 @@ proof fn narrowing_keeps_best_choices(
 ) {
   require is_narrowing(before, after, criterion, after.size, points)
   claim every choice: List<Hit> {
-    if has_choice(before, choice) { criterion.exact_points(choice) <= points }
+    if has_choice(before, choice) { criterion.spec_points(choice) <= points }
   }
 
   claim every choice: List<Hit> {
     has_choice(after, choice)
-      == (has_choice(before, choice) and criterion.exact_points(choice) == points)
+      == (has_choice(before, choice) and criterion.spec_points(choice) == points)
   }
 
   prove every choice: List<Hit> {
     every path: List<Size> {
-      (if is_path_of(before, path, choice) { criterion.exact_points(choice) <= points })
+      (if is_path_of(before, path, choice) { criterion.spec_points(choice) <= points })
         and is_path_of(after, path, choice)
-          == (is_path_of(before, path, choice) and criterion.exact_points(choice) == points)
+          == (is_path_of(before, path, choice) and criterion.spec_points(choice) == points)
     }
   } by {
     narrowing_keeps_best_path(before, after, criterion, points, path, choice)

@@ -4,8 +4,8 @@ part of criteria
 
 internal proof fn points_add_up(criterion: Criterion, hits: [Hit], at: Int) {
   require 0 <= at < hits.size
-  claim criterion.exact_points(hits[..at + 1])
-    == criterion.exact_points(hits[..at])
+  claim criterion.spec_points(hits[..at + 1])
+    == criterion.spec_points(hits[..at])
       + criterion.hit_points(hits[at], is_first_word: at == 0)
       + if at > 0 { criterion.pair_points(hits[at - 1], hits[at]) } else { 0 }
 }

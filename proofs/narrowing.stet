@@ -13,11 +13,11 @@ internal proof fn survivors_are_kept(
 ) {
   require 0 <= index < criteria.size, are_survivors(before, criteria, index, candidate)
   require every choice: List<Hit> {
-    if before.has(choice) { criteria[index].exact_points(choice) <= points }
+    if before.has(choice) { criteria[index].spec_points(choice) <= points }
   }
 
   require every choice: List<Hit> {
-    after.has(choice) == (before.has(choice) and criteria[index].exact_points(choice) == points)
+    after.has(choice) == (before.has(choice) and criteria[index].spec_points(choice) == points)
   }
 
   require any choice: List<Hit> { after.has(choice) }

@@ -4,7 +4,7 @@ part of proved
 
 proof fn the_only_choice_is_the_best(criterion: Criterion, candidate: Candidate, hits: [Hit]) {
   require candidate.hits.size == hits.size, every i, hit in hits { candidate.hits[i] == [hit] }
-  claim rules.best_points([criterion], 0, candidate) == criterion.exact_points(hits)
+  claim rules.best_points([criterion], 0, candidate) == criterion.spec_points(hits)
 
   rules.all_survive_at_first([criterion], candidate)
   prove every choice in rules.survivors([criterion], 0, candidate) { choice == hits } by {

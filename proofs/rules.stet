@@ -45,7 +45,7 @@ internal proof fn survivor_earns_each_score(
   decreases count
   claim survivors(criteria, count, candidate).has(choice)
     == (is_choice_of(candidate.hits, choice) and every index in 0..count {
-      criteria[index].exact_points(choice) == best_points(criteria, index, candidate)
+      criteria[index].spec_points(choice) == best_points(criteria, index, candidate)
     })
 
   if count == 0 {
