@@ -29,6 +29,8 @@ internal fn reason_text(reason: Reason) -> Text {
 }
 
 internal fn criterion_text(criterion: Criterion) -> Text {
+  claim is_plain_line(result)
+
   match criterion {
     :words => "words matched"
     :typos => "typos"
