@@ -4,11 +4,11 @@
 
 part capping, contenders, proofs/buckets, proofs/capping, proofs/stand_ins
 
-import ./counting
+import ./choices { Choices }
 import ./criteria { Candidate, Criterion, Value }
 import ./families { are_family_numbers, count_members, size_says_who_is_shown }
-import ./choices { Choices }
 import ./narrowing { are_survivors, surviving_choices }
+import ./proofs/counting
 import ./rules { Search, beats, best_score, group_reaches, have_unique_ids, leads, place, ties }
 
 internal data Selection {

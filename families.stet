@@ -2,8 +2,8 @@
 
 part proofs/families
 
-import ./counting
 import ./criteria { Candidate, Value }
+import ./proofs/counting
 import ./rules { Search, are_one_family, family_of, have_unique_ids, is_blank }
 
 // The value that a candidate shares with its family, or none if it's a family of its own. Catalogs

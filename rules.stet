@@ -3,11 +3,11 @@
 
 part proofs/rules, proofs/shown
 
-import ./counting
 import ./criteria {
   Candidate, Criterion, Hit, Value, are_same_hits, found_words, is_choice_of,
   same_hits_find_the_same_words,
 }
+import ./proofs/counting
 
 // Every way to choose one hit from each of these lists.
 spec fn all_choices(words: [List<Hit>]) -> [List<Hit>] {

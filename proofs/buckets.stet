@@ -156,18 +156,8 @@ proof fn earlier_buckets_beat_later_ones(
           and not beats_at(criteria, candidates, b.index, a.index)
       }
     }
-  }
-
-  // An earlier bucket leads on the criteria so far, and the later ones can't undo that.
-  prove every a in contenders {
-    every b in contenders {
-      if a.bucket < b.bucket {
-        beats_at(criteria, candidates, a.index, b.index)
-          and not beats_at(criteria, candidates, b.index, a.index)
-      }
-    }
   } by {
-    // This is rule 1.
+    // An earlier bucket leads on the criteria so far, and the later ones can't undo that.
     rules.a_lead_is_never_overturned(criteria, count, candidates[a.index], candidates[b.index])
   }
 }
@@ -223,6 +213,17 @@ proof fn sorted_contenders_are_in_place(
   }
 }
 
+// Whether they're sorted by bucket, and then by id.
+spec fn are_in_final_order(contenders: [Contender], candidates: [Candidate]) -> Bool {
+  (every contender in contenders { contender.index < candidates.size })
+    and every j in 0..contenders.size {
+      every i in 0..j {
+        (contenders[i].bucket, candidates[contenders[i].index].id)
+          <= (contenders[j].bucket, candidates[contenders[j].index].id)
+      }
+    }
+}
+
 proof fn ids_break_the_ties(
   contenders: [Contender],
   ahead: Int,
@@ -231,14 +232,7 @@ proof fn ids_break_the_ties(
 ) {
   require have_unique_ids(candidates), are_bucketed(contenders, criteria, criteria.size, candidates)
   require are_placed(indexes_of(contenders), ahead, criteria, candidates)
-  require every contender in contenders { contender.index < candidates.size }
-  require every j in 0..contenders.size {
-    every i in 0..j {
-      (contenders[i].bucket, candidates[contenders[i].index].id)
-        <= (contenders[j].bucket, candidates[contenders[j].index].id)
-    }
-  }
-
+  require are_in_final_order(contenders, candidates)
   claim every i, contender in contenders {
     place(criteria, candidates, candidates[contender.index]) == ahead + i
   }

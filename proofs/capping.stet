@@ -446,16 +446,6 @@ proof fn trimming_keeps_the_page(
 
 // Once the ids have broken the last ties, the stand-ins are the shown contenders themselves.
 
-spec fn are_in_final_order(contenders: [Contender], candidates: [Candidate]) -> Bool {
-  (every contender in contenders { contender.index < candidates.size })
-    and every j in 0..contenders.size {
-      every i in 0..j {
-        (contenders[i].bucket, candidates[contenders[i].index].id)
-          <= (contenders[j].bucket, candidates[contenders[j].index].id)
-      }
-    }
-}
-
 proof fn a_stand_in_is_shown(
   contenders: [Contender],
   at: Int,

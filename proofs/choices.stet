@@ -3,6 +3,10 @@
 
 part of choices
 
+// Stet limits the size of a list that code holds to this, but a list in a proof can have any size.
+// So a lemma that builds a path, which is a real List of Sizes, has to require the limit.
+const largest_size = 1 << 48
+
 // The shape of the columns.
 
 spec fn lies_before(hit: Hit, field: Int, position: Int) -> Bool {
@@ -81,14 +85,14 @@ spec fn has_choice(columns: [List<Node>], choice: [Hit]) -> Bool {
 }
 
 proof fn path_gives_choice(columns: [List<Node>], path: List<Size>, choice: [Hit]) {
-  require columns.size <= 1 << 48, is_path_of(columns, path, choice)
+  require columns.size <= largest_size, is_path_of(columns, path, choice)
   claim has_choice(columns, choice)
 }
 
 // A path that ends at the given node.
 spec fn path_to(columns: [List<Node>], word: Int, at: Size) -> [Size] {
   require is_connected(columns), 0 <= word < columns.size, at < columns[word].size
-  require every column in columns { column.size <= 1 << 48 }
+  require every column in columns { column.size <= largest_size }
   decreases word
   claim result.size == word + 1 and result[word] == at
   claim every w in 0..word + 1 { result[w] < columns[w].size }
@@ -103,8 +107,8 @@ spec fn path_to(columns: [List<Node>], word: Int, at: Size) -> [Size] {
 }
 
 proof fn some_choice_is_left(columns: [List<Node>]) {
-  require is_connected(columns), columns.size <= 1 << 48
-  require every column in columns { column.size <= 1 << 48 }
+  require is_connected(columns), columns.size <= largest_size
+  require every column in columns { column.size <= largest_size }
   claim any choice: List<Hit> { has_choice(columns, choice) }
 
   if columns.size == 0 {
@@ -135,8 +139,8 @@ spec fn are_fresh_columns(columns: [List<Node>], words: [List<Hit>]) -> Bool {
 }
 
 proof fn fresh_columns_have_every_choice(columns: [List<Node>], hits: [List<Hit>]) {
-  require are_fresh_columns(columns, found_words(hits)), columns.size <= 1 << 48
-  require every column in columns { column.size <= 1 << 48 }
+  require are_fresh_columns(columns, found_words(hits)), columns.size <= largest_size
+  require every column in columns { column.size <= largest_size }
   claim is_connected(columns)
   claim every choice: List<Hit> { has_choice(columns, choice) == is_choice_of(hits, choice) }
 

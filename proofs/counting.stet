@@ -1,6 +1,7 @@
-// Lemmas about counting the items of any list.
+// Lemmas about counting the items of any list. They're `pub` because `internal` would keep them in
+// this folder. The package's users still can't import them.
 
-internal proof fn matching_items_count_alike<A: Exact, B: Exact>(
+pub proof fn matching_items_count_alike<A: Exact, B: Exact>(
   xs: [A],
   f: fn(A) -> Bool,
   ys: [B],
@@ -10,7 +11,7 @@ internal proof fn matching_items_count_alike<A: Exact, B: Exact>(
   claim xs.count(f) == ys.count(g)
 }
 
-internal proof fn distinct_indexes_fill_the_start(indexes: [Int], count: Int) {
+pub proof fn distinct_indexes_fill_the_start(indexes: [Int], count: Int) {
   require indexes.all_distinct(index => index), count >= 0
   require every index in indexes { 0 <= index < indexes.size }
   claim indexes.count(index => index < count) == min(indexes.size, count)
@@ -28,7 +29,7 @@ internal proof fn distinct_indexes_fill_the_start(indexes: [Int], count: Int) {
 
 // If a group's members are chosen up to its room, and no late one is chosen over an early one, then
 // its early members are chosen up to its room too.
-internal proof fn early_items_fill_the_room<T: Exact>(
+pub proof fn early_items_fill_the_room<T: Exact>(
   xs: [T],
   is_member: fn(T) -> Bool,
   is_early: fn(T) -> Bool,
@@ -49,7 +50,7 @@ internal proof fn early_items_fill_the_room<T: Exact>(
 }
 
 // The same, where the early ones are those before an index.
-internal proof fn an_item_is_chosen_if_there_is_room<T: Exact>(
+pub proof fn an_item_is_chosen_if_there_is_room<T: Exact>(
   xs: [T],
   is_member: fn(T) -> Bool,
   is_chosen: fn(T) -> Bool,
@@ -71,11 +72,11 @@ internal proof fn an_item_is_chosen_if_there_is_room<T: Exact>(
   count_join(xs[..at], xs[at..], is_member)
 }
 
-internal proof fn filters_commute<T: Exact>(xs: [T], f: fn(T) -> Bool, g: fn(T) -> Bool) {
+pub proof fn filters_commute<T: Exact>(xs: [T], f: fn(T) -> Bool, g: fn(T) -> Bool) {
   claim identical(xs.filter(f).filter(g), xs.filter(g).filter(f))
 }
 
-internal proof fn filter_keeps_a_slice<T: Exact>(xs: [T], keep: fn(T) -> Bool, from: Int, to: Int) {
+pub proof fn filter_keeps_a_slice<T: Exact>(xs: [T], keep: fn(T) -> Bool, from: Int, to: Int) {
   require 0 <= from <= to <= xs.size, every i, x in xs { keep(x) == (from <= i < to) }
   claim identical(xs.filter(keep), xs[from..to])
 
@@ -83,7 +84,7 @@ internal proof fn filter_keeps_a_slice<T: Exact>(xs: [T], keep: fn(T) -> Bool, f
   filter_all(xs[from..to], keep)
 }
 
-internal proof fn filter_moves_an_item_up<T: Exact>(xs: [T], keep: fn(T) -> Bool, at: Int) {
+pub proof fn filter_moves_an_item_up<T: Exact>(xs: [T], keep: fn(T) -> Bool, at: Int) {
   require 0 <= at < xs.size, keep(xs[at])
 
   spec moved = xs[..at].count(keep)
