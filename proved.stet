@@ -11,7 +11,7 @@ import ./cascade {
 import ./criteria { found_words, is_choice_of }
 import ./decisions { explains }
 import ./highlights
-import ./judging { is_judgement }
+import ./judging { is_judgement, is_result_for }
 import ./rules { Search, are_same_candidates, beats, best_score, place, ties, wins_on }
 
 // Any page is the same part of the full ranking, even if the candidates come in another order.

@@ -12,6 +12,22 @@ proof fn the_only_choice_is_the_best(criterion: Criterion, candidate: Candidate,
   }
 }
 
+proof fn same_candidate_has_one_result(
+  a: Ranked,
+  b: Ranked,
+  criteria: [Criterion],
+  x: Candidate,
+  y: Candidate,
+) {
+  require is_result_for(a, criteria, x),
+    is_result_for(b, criteria, y),
+    rules.is_same_candidate(x, y)
+  claim a == b
+
+  rules.same_candidate_has_same_scores(criteria, x, y)
+  highlights.same_hits_have_one_pick(a.hits, b.hits, criteria, x, y)
+}
+
 proof fn one_place_has_one_result(
   criteria: [Criterion],
   candidates: [Candidate],
@@ -31,7 +47,6 @@ proof fn one_place_has_one_result(
       and rearranged.find_where(y => is_result_at(b, at, criteria, rearranged, y)) is some(j) {
     rules.same_candidates_have_same_places(criteria, candidates, rearranged, j)
     rules.places_follow_the_order(criteria, candidates, candidates[i], candidates[j])
-    rules.same_candidate_has_same_scores(criteria, candidates[i], rearranged[i])
-    highlights.same_hits_have_one_pick(a.hits, b.hits, criteria, candidates[i], rearranged[i])
+    same_candidate_has_one_result(a, b, criteria, candidates[i], rearranged[i])
   }
 }

@@ -49,8 +49,8 @@ proof fn one_shown_place_has_one_result(
       and a.candidates.first_where(each => is_twin(a, each, b, y)) is some(twin) {
     rules.shown_places_follow_the_order(a, x, twin)
     one_id_is_one_candidate(a.candidates, x, twin)
-    rules.same_candidate_has_same_scores(a.criteria, x, y)
-    highlights.same_hits_have_one_pick(first.ranked.hits, second.ranked.hits, a.criteria, x, y)
+    twins_are_one_family(a, x, b, y)
+    same_candidate_has_one_result(first.ranked, second.ranked, a.criteria, x, y)
   }
 }
 
