@@ -256,9 +256,9 @@ fn Node.points_on_to(self, next: Hit, criterion: Criterion) -> Int {
 // Whether it's small enough to hold while other candidates are scored. It isn't if many steps tie,
 // as they do when words come in long runs.
 //
-// The limit is two links for each hit. In ordinary text, a hit keeps a link from one neighbor, or
-// from one on each side if they tie, so that text is held. And two links add only 16 bytes to a
-// hit's 50 or so, so a tied candidate takes about as much room at any reach.
+// The limit is two links for each hit. In ordinary text, a hit seldom keeps more than a link
+// from its nearest neighbor on each side, so such text is held. And two links add only 16 bytes to
+// the 50 or so that a hit takes, so a tied candidate needs about as much room at any reach.
 internal fn Choices.is_small(self) -> Bool {
   claim result == @spec_is_small()
 

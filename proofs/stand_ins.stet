@@ -55,7 +55,7 @@ spec fn stand_ins_of(contenders: [Contender], families: [Size], room: [Size]) ->
   earlier + [unscored(last.index, last.bucket)]
 }
 
-// It names every field, since a default counts as ordinary code (see slow/strict_caller.sh).
+// It names every field, since a default counts as ordinary code (see AGENTS.md on strict callers).
 spec fn unscored(index: Size, bucket: Size) -> Contender {
   Contender { index, bucket, score: none, choices: :not_built }
 }

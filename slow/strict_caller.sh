@@ -1,10 +1,6 @@
 #!/bin/sh
-# Adds the package to a new program that says `must not panic`, and proves that program. The
-# package's own proofs can't show this, since Stet assumes less about code that has been added.
-#
-# If it says that `rank` may panic, look at the functions that its "Assumed" lines name. An importer
-# doesn't take ordinary code in a claim to return, so say their claims with spec functions instead.
-# A field's default is ordinary code too, so a spec function that builds a record names every field.
+# Adds the package to a new program that says `must not panic`, and proves that program.
+# "Keeping strict callers working" in AGENTS.md says why, and what to do if this fails.
 set -e
 
 package=$PWD

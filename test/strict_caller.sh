@@ -1,6 +1,6 @@
 #!/bin/sh
 # Checks that a program which says `must not panic` can add the package and make each of its calls.
-# slow/strict_caller.sh is the full check, and says what to do if this one fails.
+# slow/strict_caller.sh is the full check, and AGENTS.md says what to do if either one fails.
 set -e
 
 work=$(mktemp -d)
