@@ -49,6 +49,8 @@ internal fn select(
     invariant are_current(contenders, criteria, level, candidates)
     invariant are_bucketed(contenders, criteria, level, candidates)
     invariant are_placed(indexes_of(contenders), ahead, criteria, candidates)
+
+    // No bucket is left that the page doesn't need.
     invariant all_buckets_reach(contenders, start - ahead, end - ahead)
 
     proof kept_groups_reach_the_page(contenders, ahead, criteria, level, candidates, start, end)

@@ -39,9 +39,14 @@ internal fn select_shown(
   proof nobody_is_dropped_at_first(contenders, room, start, end, families, search)
 
   for level in 0..criteria.size {
+    // Each contender's choices and bucket are right for the criteria so far.
     invariant are_current(contenders, criteria, level, candidates)
     invariant are_bucketed(contenders, criteria, level, candidates)
+
+    // `room` and `ahead` make up for those that were dropped.
     invariant account_for_the_rest(contenders, room, ahead, families, search)
+
+    // No bucket is left that the page doesn't need.
     invariant all_buckets_are_on_page(contenders, start - ahead, end - ahead, search)
     invariant ahead <= start, end - ahead <= only_shown(contenders, search).size
 

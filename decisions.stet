@@ -56,8 +56,6 @@ internal fn decide(criteria: [Criterion], a: Scorecard, b: Scorecard) -> Decisio
   }
 
   for index, criterion in criteria {
-    invariant every earlier in 0..index { a.scores.get(earlier) == b.scores.get(earlier) }
-
     if criterion.prefers(a.scores[index], b.scores[index]) { return win(a, b, index, criterion) }
     if criterion.prefers(b.scores[index], a.scores[index]) { return win(b, a, index, criterion) }
   }
